@@ -31,3 +31,44 @@ inline fn extract_bit(mantissa: u32, exponent: u32) -> (u32, u32) {
   bit = square >> 63
   (u32((square >> 31) >> Int(bit)), 2 * exponent + u32(bit))
 }
+
+// Item k is 2^(-1/2^(k + 1)) in Q0.32: the factor for the fraction bit that's k places from the
+// top. They're all below 1, so a product of them only shrinks and can't overflow.
+const factors: [u32; fraction_bits] = [
+  0xb504_f334, 0xd744_fccb, 0xeac0_c6e8, 0xf525_7d15, 0xfa83_b2db, 0xfd3e_0c0d,
+  0xfe9e_115c, 0xff4e_cb59, 0xffa7_5652, 0xffd3_a752, 0xffe9_d2b3, 0xfff4_e91c,
+  0xfffa_747f, 0xfffd_3a3b, 0xfffe_9d1d, 0xffff_4e8e, 0xffff_a747, 0xffff_d3a3,
+  0xffff_e9d2, 0xffff_f4e9, 0xffff_fa74, 0xffff_fd3a, 0xffff_fe9d, 0xffff_ff4f,
+]
+
+const mantissa_one: u32 = 1 << 31
+
+// How far an exponent is below 32, which is the first that a u32 can't hold. By 34, the power is 0.
+type Drop = u32 where it <= 34 << fraction_bits
+
+// Returns 2^exponent, rounded to a whole number. It saturates at the largest u32.
+pub inline fn exp2(exponent: Int) -> u32 {
+  drop = drop_of(exponent)
+  var mantissa = mantissa_one
+  for k in 0..fraction_bits { mantissa = apply_bit(mantissa, drop, k) }
+
+  shift_into_range(mantissa, drop)
+}
+
+inline fn drop_of(exponent: Int) -> Drop {
+  u32((32 << fraction_bits) - exponent.clamp(-2 << fraction_bits, 32 << fraction_bits))
+}
+
+// Multiplies the mantissa by factor k, if that bit of the drop's fraction is set.
+inline fn apply_bit(mantissa: u32, drop: u32, k: Int) -> u32 {
+  require 0 <= k < fraction_bits
+
+  product = u32((u64(mantissa) * u64(factors[k]) + (1 << 31)) >> 32)
+  if (drop & (u32(1) << (fraction_bits - 1 - k))) != 0 { product } else { mantissa }
+}
+
+// Halves 2^32 times the mantissa once for each whole unit of the drop, and rounds to the nearest.
+inline fn shift_into_range(mantissa: u32, drop: Drop) -> u32 {
+  halves = (u64(mantissa) << 2) >> Int(drop >> fraction_bits)
+  u32(min((halves + 1) >> 1, u64(u32.max_value())))
+}

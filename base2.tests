@@ -19,3 +19,28 @@ test "the logarithm is rounded down, at every size" (bits: u32) {
     expect 0.0 <= log2_error((bits | 0x8000_0000) >> zeros) < 1.02
   }
 }
+
+test "each factor is the nearest number to its root of one half" {
+  k = each(0..fraction_bits)
+  expect F64(factors[k]) == (F64(0.5).pow(F64(0.5).powi(k + 1)) * F64(1 << 32)).round()
+}
+
+test "the exponential of a whole number is exact" {
+  power = each(0..32)
+  expect exp2(power * one) == u32(1) << power
+}
+
+test "the exponential is rounded to the nearest, at every size" (bits: u32) {
+  for whole in -3..32 {
+    exponent = whole * one + Int(bits) % one
+    exact = F64(2.0).pow(F64(exponent) / F64(one))
+    expect (F64(exp2(exponent)) - exact).abs() <= 0.5 + exact * 1.5e-8
+  }
+}
+
+test "the exponential saturates at both ends" {
+  expect exp2(each(32 * one, 32 * one + 1, 64 * one, Int.max_value())) == u32.max_value()
+  expect exp2(32 * one - 1) < u32.max_value()
+  expect exp2(-one) == 1
+  expect exp2(each(-one - 1, -2 * one, -64 * one, Int.min_value())) == 0
+}

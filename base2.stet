@@ -6,8 +6,10 @@
 
 pub const fraction_bits = 24
 
+pub type Logarithm = Int where 0 <= it < 32 << fraction_bits
+
 // Returns log2(n), rounded down. The truncated squares can cost one more unit in the last place.
-pub inline fn log2(n: u32) -> Int {
+pub inline fn log2(n: u32) -> Logarithm {
   require n > 0
 
   var (mantissa, exponent) = normalize(n)

@@ -1,0 +1,56 @@
+import ./reference
+
+fn level_bits(gain: u32) -> i32 { Gain { bits: gain }.to_decibels().bits }
+fn gain_bits(decibels: i32) -> u32 { Decibels { bits: decibels * 65_536 }.to_gain().bits }
+
+// The answers in these two tables were worked out to 60 digits, and rounded.
+test level_bits {
+  1           => -9_469_585
+  2           => -9_075_019
+  1000        => -5_537_425
+  0x0080_0000 => -394_566
+  0x00ff_ffff => 0
+  0x0100_0000 => 0
+  0x0a00_0000 => 1_310_720
+  0xffff_ffff => 3_156_528
+}
+
+test gain_bits {
+  -151 => 0
+  -150 => 1
+  -96  => 266
+  -60  => 16_777
+  -20  => 1_677_722
+  -6   => 8_408_526
+  0    => 16_777_216
+}
+
+test "zero gain and silence are each other's conversions" {
+  expect zero_gain.to_decibels() == silence
+  expect silence.to_gain() == zero_gain
+  expect silence < Gain { bits: 1 }.to_decibels()
+}
+
+test "a level is within the stated error, for gains of every size" (bits: u32) {
+  for zeros in 0..32 {
+    gain = Gain { bits: (bits | 0x8000_0000) >> zeros }
+    expect reference.is_level_of(gain.to_decibels().bits, gain.bits)
+  }
+}
+
+test "a gain is within the stated error, for any level" (level: Decibels) {
+  expect reference.is_gain_of(level.to_gain().bits, level.bits)
+}
+
+test "a gain is within the stated error, and rises, across the whole range" (offset: u16) {
+  for decibels in -152..50 {
+    level = Decibels { bits: i32(decibels * 65_536 + offset) }
+    expect reference.is_gain_of(level.to_gain().bits, level.bits)
+    expect level.to_gain() <= Decibels { bits: level.bits + 1 }.to_gain()
+  }
+}
+
+test "a level that's too loud saturates" {
+  expect Decibels { bits: 3_156_528 }.to_gain() < max_gain
+  expect Decibels { bits: each(3_156_529, 100 << 16, i32.max_value()) }.to_gain() == max_gain
+}

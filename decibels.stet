@@ -46,6 +46,36 @@ pub inline fn Decibels.to_gain(self) -> Gain {
   Gain { bits: base2.exp2(exponent_of(self)) }
 }
 
+// A number of decibels as a person writes it. Four places is the most that a level always keeps.
+pub type Number = Decimal(4)
+
+const number_one = 10_000
+
+// Returns the nearest level, as in `Decibels(-6.5)`. Beyond 32,768 dB either way, it saturates.
+pub fn Decibels.new(number: Number) -> Decibels {
+  saturated_level(rounded_ratio(i128(number.units) << level_fraction_bits, number_one))
+}
+
+// Returns this level to four places, or none if it's silence.
+pub fn Decibels.number(self) -> Number? {
+  if self == silence { return none }
+  Number.units(shift_rounded(Int(@bits) * number_one, level_fraction_bits))
+}
+
+// A level prints to two places, as "-6.02 dB" or "+3.00 dB", and silence as "-inf dB".
+pub Decibels is Shown {
+  fn text(self) -> Text {
+    if self == silence { return "-inf dB" }
+    hundredths = shift_rounded(Int(@bits).abs() * 100, level_fraction_bits)
+    sign = if hundredths == 0 { "" } else if @bits < 0 { "-" } else { "+" }
+    "{sign}{hundredths / 100}.{(hundredths % 100).zero_pad(2)} dB"
+  }
+}
+
+fn saturated_level(bits: i128) -> Decibels {
+  Decibels { bits: i32(bits.clamp(i32.min_value(), i32.max_value())) }
+}
+
 // 20 log10(2) in Q4.28, and its reciprocal in Q0.33. Each is as precise as 31 bits allow.
 const decibels_per_doubling = 1_616_142_483
 const doublings_per_decibel = 1_426_757_253
@@ -70,4 +100,11 @@ inline fn shift_rounded(n: Int, places: Int) -> Int {
   require 2 <= places < 64
 
   ((n >> (places - 1)) + 1) >> 1
+}
+
+// Divides and rounds to the nearest, with ties going up.
+inline fn rounded_ratio(n: i128, divisor: u32) -> i128 {
+  require divisor > 0, -1 << 96 <= n <= 1 << 96
+
+  (n + i128(divisor / 2)).floor_div(i128(divisor))
 }

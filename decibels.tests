@@ -54,3 +54,30 @@ test "a level that's too loud saturates" {
   expect Decibels { bits: 3_156_528 }.to_gain() < max_gain
   expect Decibels { bits: each(3_156_529, 100 << 16, i32.max_value()) }.to_gain() == max_gain
 }
+
+test "a written number becomes the nearest level" {
+  expect Decibels(0) == unity_gain.to_decibels()
+  expect Decibels(-6.5).bits == -425_984
+  expect Decibels(0.1).bits == 6554
+  expect Decibels(-0.1).bits == -6554
+}
+
+test "a written number reads back the same" (units: i32) {
+  number = Number.units(units % 327_680_000)
+  expect Decibels(number).number() == number
+}
+
+test "a written number that doesn't fit saturates" {
+  expect Decibels(each(32_768, Number.units(Int.max_value()))).bits == i32.max_value()
+  expect Decibels(each(-32_768, Number.units(Int.min_value()))) == silence
+  expect silence.number() is none
+}
+
+test "a level prints to two places" {
+  expect "{Gain { bits: 1 << 23 }.to_decibels()}" == "-6.02 dB"
+  expect "{max_gain.to_decibels()}" == "+48.16 dB"
+  expect "{Decibels(2.996)}" == "+3.00 dB"
+  expect "{Decibels(-0.004)}" == "0.00 dB"
+  expect "{Decibels(-0.05)}" == "-0.05 dB"
+  expect "{silence}" == "-inf dB"
+}

@@ -10,6 +10,8 @@ must not panic
 
 import ./base2
 
+part arithmetic
+
 const gain_fraction_bits = 24
 const level_fraction_bits = 16
 

@@ -81,3 +81,39 @@ test "a level prints to two places" {
   expect "{Decibels(-0.05)}" == "-0.05 dB"
   expect "{silence}" == "-inf dB"
 }
+
+const half = Gain { bits: 1 << 23 }
+
+test "a gain scales a sample, and rounds to the nearest" {
+  expect half.apply(1000) == 500
+  expect Decibels(-20).to_gain().apply(-1236) == -124
+  expect (half.apply(3), half.apply(-3)) == (2, -1)
+}
+
+test "unity gain changes nothing, and zero gain leaves nothing" (sample: i32, gain: Gain) {
+  expect unity_gain.apply(sample) == sample
+  expect zero_gain.apply(sample) == 0
+  expect gain.times(unity_gain) == gain
+  expect gain.times(zero_gain) == zero_gain
+}
+
+test "a sample, a gain or a level that's too large saturates" {
+  expect max_gain.apply(each(1 << 24, i32.max_value())) == i32.max_value()
+  expect max_gain.apply(each(-1 << 24, i32.min_value())) == i32.min_value()
+  expect max_gain.times(max_gain) == max_gain
+  expect Gain.from_ratio(each(256, u32.max_value()), 1) == max_gain
+  expect Decibels(30_000).plus(Decibels(30_000)).bits == i32.max_value()
+  expect Decibels(-30_000).plus(Decibels(-30_000)) == silence
+}
+
+test "a ratio of amplitudes is a gain" {
+  expect Gain.from_ratio(16_384, 32_768) == half
+  expect Gain.from_ratio(2, 3).bits == 11_184_811
+  expect Gain.from_ratio(0, 32_768) == zero_gain
+}
+
+test "levels add, but nothing lifts silence" (boost: Decibels) {
+  expect Decibels(-6).plus(Decibels(1.5)) == Decibels(-4.5)
+  expect silence.plus(boost) == silence
+  expect boost.plus(silence) == silence
+}

@@ -1,0 +1,64 @@
+// The sums that a desk does with gains and levels. Each one saturates.
+//
+// The claims spell out the formats, so that they don't share a mistaken constant with the code.
+
+part of decibels
+
+// Returns the sample times this gain, rounded to the nearest. It saturates at the ends of an i32.
+pub inline fn Gain.apply(self, sample: i32) -> i32 {
+  claim result == nearest(Int(sample) * @bits, 1 << 24).clamp(-1 << 31, (1 << 31) - 1)
+
+  // No sample changes its sign, as one that wrapped would. Zero gain lets nothing through.
+  claim if sample >= 0 { result >= 0 }
+  claim if sample <= 0 { result <= 0 }
+  claim if @bits == 0 { result == 0 }
+  claim never allocates
+
+  scaled = shift_rounded(Int(sample) * @bits, gain_fraction_bits)
+  i32(scaled.clamp(i32.min_value(), i32.max_value()))
+}
+
+// Returns the gain of two stages in a row, rounded to the nearest. It saturates at max_gain.
+pub fn Gain.times(self, other: Gain) -> Gain {
+  claim result.bits == min(nearest(Int(@bits) * other.bits, 1 << 24), (1 << 32) - 1)
+
+  // A boost never makes a gain lower, as it would if the product wrapped.
+  claim if other.bits >= 1 << 24 { result.bits >= @bits }
+  claim never allocates
+
+  saturated_gain(rounded_ratio(i128(@bits) * i128(other.bits), unity_gain.bits))
+}
+
+pub type FullScale = u32 where it > 0
+
+// Returns the gain that takes full scale to this amplitude, rounded to the nearest. A meter shows
+// that gain's level. It saturates at max_gain, and a ratio below 2^-25 rounds to zero.
+pub fn Gain.from_ratio(amplitude: u32, full_scale: FullScale) -> Gain {
+  claim result.bits == min(nearest(Int(amplitude) * (1 << 24), full_scale), (1 << 32) - 1)
+  claim never allocates
+
+  saturated_gain(rounded_ratio(i128(amplitude) << gain_fraction_bits, full_scale))
+}
+
+// Returns the sum of two levels. It saturates at the top, and at the bottom it becomes silence.
+pub fn Decibels.plus(self, other: Decibels) -> Decibels {
+  claim if self == silence or other == silence {
+    result == silence
+  } else {
+    result.bits == (Int(@bits) + other.bits).clamp(-1 << 31, (1 << 31) - 1)
+  }
+
+  claim never allocates
+
+  if self == silence or other == silence { return silence }
+  saturated_level(i128(@bits) + i128(other.bits))
+}
+
+fn saturated_gain(bits: i128) -> Gain { Gain { bits: u32(bits.clamp(0, u32.max_value())) } }
+
+// The whole number that's nearest to n / divisor, or the higher one in a tie.
+spec fn nearest(n: Int, divisor: Int) -> Int {
+  require divisor > 0
+
+  (2 * n + divisor).floor_div(2 * divisor)
+}

@@ -10,7 +10,7 @@ must not panic
 
 import ./base2
 
-part arithmetic
+part arithmetic, fader
 
 const gain_fraction_bits = 24
 const level_fraction_bits = 16

@@ -1,0 +1,50 @@
+// A fader that runs from -96 dB to +12 dB in steps of 0.1 dB, with an off position below those.
+//
+// The range stops at -96 dB because gains get coarse. There a gain is 266 units, and its rounding
+// moves its level by at most 0.017 dB, which is well inside half a step.
+
+part of decibels
+
+const steps_per_decibel = 10
+
+// Step 0 is off, and step 1 is -96 dB.
+pub const unity_step = 1 + 96 * steps_per_decibel
+pub const top_step = unity_step + 12 * steps_per_decibel
+
+pub type Step = Int where 0 <= it <= top_step
+
+pub data Fader { step: Step }
+
+pub Fader is Ordered
+
+// Returns the step nearest to a level, or the higher one in a tie. A level above the top gives the
+// top, and one that's more than half a step below -96 dB gives off.
+pub fn Fader.nearest(level: Decibels) -> Fader {
+  claim never allocates
+
+  steps = shift_rounded(Int(level.bits) * steps_per_decibel, level_fraction_bits)
+  Fader { step: (unity_step + steps).clamp(0, top_step) }
+}
+
+// Returns the level that's marked at this step, which for off is silence.
+pub fn Fader.level(self) -> Decibels {
+  claim never allocates
+
+  if @step == 0 { return silence }
+  scaled = (@step - unity_step) * (1 << level_fraction_bits)
+  Decibels { bits: i32((scaled + steps_per_decibel / 2).floor_div(steps_per_decibel)) }
+}
+
+pub fn Fader.gain(self) -> Gain {
+  claim never allocates
+
+  @level().to_gain()
+}
+
+// Returns this fader moved up by some steps, or down if they're negative. It stops at either end.
+pub fn Fader.moved(self, steps: Int) -> Fader {
+  claim result.step == (@step + steps).clamp(0, top_step)
+  claim never allocates
+
+  Fader { step: @step + steps.clamp(-@step, top_step - @step) }
+}

@@ -1,0 +1,47 @@
+import ./decibels { Decibels, Fader, Number, silence, top_step, unity_gain, zero_gain }
+
+test "the fader is off, and then marked from -96 dB to +12 dB in tenths" {
+  expect Fader { step: 0 }.level() == silence
+  for step in 1..=top_step {
+    expect Fader { step }.level() == Decibels(Number.units(-960_000 + 1000 * (step - 1)))
+  }
+
+  expect Fader { step: top_step }.level() == Decibels(12)
+}
+
+test "off is zero gain, and 0 dB is unity" {
+  expect Fader { step: 0 }.gain() == zero_gain
+  expect Fader { step: decibels.unity_step }.gain() == unity_gain
+}
+
+test "every step converted to a gain and back is the same step" {
+  for step in 0..=top_step {
+    expect Fader.nearest(Fader { step }.gain().to_decibels()) == Fader { step }
+  }
+}
+
+test "every step has more gain than the one below" {
+  for step in 1..=top_step {
+    expect Fader { step }.gain() > Fader { step: step - 1 }.gain()
+  }
+}
+
+fn nearest_mark(number: Number) -> Text { "{Fader.nearest(Decibels(number)).level()}" }
+
+test nearest_mark {
+  -0.049  => "0.00 dB"
+  -0.051  => "-0.10 dB"
+  0.25    => "+0.30 dB"
+  -0.25   => "-0.20 dB"
+  -96.049 => "-96.00 dB"
+  -96.051 => "-inf dB"
+  -40_000 => "-inf dB"
+  12.051  => "+12.00 dB"
+  40_000  => "+12.00 dB"
+}
+
+test "a fader stops at its ends" (fader: Fader) {
+  expect fader.moved(Int.max_value()).step == top_step
+  expect fader.moved(Int.min_value()).step == 0
+  expect Fader.nearest(Decibels(-6)).moved(-15).level() == Decibels(-7.5)
+}

@@ -8,30 +8,40 @@ pub const fraction_bits = 24
 
 pub type Logarithm = Int where 0 <= it < 32 << fraction_bits
 
+// It's kept as wide as its square, so that vector code doesn't repack it at each step.
+type Mantissa = u64 where it < 1 << 32
+
 // Returns log2(n), rounded down. The truncated squares can cost one more unit in the last place.
 pub inline fn log2(n: u32) -> Logarithm {
   require n > 0
 
   var (mantissa, exponent) = normalize(n)
-  for _ in 0..fraction_bits { (mantissa, exponent) = extract_bit(mantissa, exponent) }
+  for k in 0..fraction_bits {
+    invariant exponent < 32 << k
+
+    (mantissa, exponent) = extract_bit(mantissa, exponent)
+  }
 
   Int(exponent)
 }
 
 // Splits n into a mantissa from 1 up to 2, and the whole part of its logarithm.
-inline fn normalize(n: u32) -> (u32, u32) {
+inline fn normalize(n: u32) -> (Mantissa, u64) {
   require n > 0
 
   zeros = n.leading_zeros()
-  (n << zeros, u32(31 - zeros))
+  (u64(n << zeros), u64(31 - zeros))
 }
 
 // Squaring a mantissa doubles its logarithm, so the next fraction bit is 1 if the square reaches 2.
 // This appends that bit to the exponent, and brings the square back below 2.
-inline fn extract_bit(mantissa: u32, exponent: u32) -> (u32, u32) {
-  square = u64(mantissa) * u64(mantissa)
+inline fn extract_bit(mantissa: Mantissa, exponent: u64) -> (Mantissa, u64) {
+  require exponent < 16 << fraction_bits
+
+  // Narrowing first lets vector code use a single 32-bit multiplication.
+  square = u64(u32(mantissa)) * u64(u32(mantissa))
   bit = square >> 63
-  (u32((square >> 31) >> Int(bit)), 2 * exponent + u32(bit))
+  ((square >> 31) >> Int(bit), 2 * exponent + bit)
 }
 
 // Item k is 2^(-1/2^(k + 1)) in Q0.32: the factor for the fraction bit that's k places from the
@@ -73,4 +83,48 @@ inline fn apply_bit(mantissa: u32, drop: u32, k: Int) -> u32 {
 inline fn shift_into_range(mantissa: u32, drop: Drop) -> u32 {
   halves = (u64(mantissa) << 2) >> Int(drop >> fraction_bits)
   u32(min((halves + 1) >> 1, u64(u32.max_value())))
+}
+
+// Each multiplication above waits for the one before. These two give the same answers for a row of
+// numbers, and take them through each step side by side, so a `simd fn` can use vectors for them.
+
+pub const lanes = 32
+
+pub inline fn log2_row(numbers: [u32; lanes]) -> [Logarithm; lanes] {
+  require every lane in 0..lanes { numbers[lane] > 0 }
+
+  var mantissas: [Mantissa; lanes] = [0; lanes], exponents = [u64(0); lanes]
+  for lane in 0..lanes {
+    (mantissas[lane], exponents[lane]) = normalize(numbers[lane])
+  }
+
+  for k in 0..fraction_bits {
+    invariant every i in 0..lanes { exponents[i] < 32 << k }
+
+    for lane in 0..lanes {
+      invariant every i in 0..lane { exponents[i] < 64 << k }
+      invariant every i in lane..lanes { exponents[i] < 32 << k }
+
+      (mantissas[lane], exponents[lane]) = extract_bit(mantissas[lane], exponents[lane])
+    }
+  }
+
+  var logarithms: [Logarithm; lanes] = [0; lanes]
+  for lane in 0..lanes { logarithms[lane] = Int(exponents[lane]) }
+  logarithms
+}
+
+pub inline fn exp2_row(exponents: [Int; lanes]) -> [u32; lanes] {
+  var drops: [Drop; lanes] = [0; lanes], mantissas = [mantissa_one; lanes]
+  for lane in 0..lanes { drops[lane] = drop_of(exponents[lane]) }
+  for k in 0..fraction_bits {
+    for lane in 0..lanes { mantissas[lane] = apply_bit(mantissas[lane], drops[lane], k) }
+  }
+
+  var powers = [u32(0); lanes]
+  for lane in 0..lanes {
+    powers[lane] = shift_into_range(mantissas[lane], drops[lane])
+  }
+
+  powers
 }

@@ -8,9 +8,9 @@ pub module
 // A panic in an audio callback would stop the show.
 must not panic
 
-import ./base2
+import ./base2 { lanes }
 
-part arithmetic, fader
+part arithmetic, blocks, fader
 
 const gain_fraction_bits = 24
 const level_fraction_bits = 16

@@ -21,6 +21,9 @@ fn main() {
     for i, level in levels { gains[i] = level.to_gain() }
   })
 
+  time("gains to decibels, as a block", () => decibels.gains_to_decibels(gains, edit levels))
+  time("decibels to gains, as a block", () => decibels.decibels_to_gains(levels, edit gains))
+
   // Using the answers keeps the compiler from dropping the work.
   Console.print("checksum {gains.sum(gain => Int(gain.bits))}")
 }

@@ -1,4 +1,4 @@
-import ./reference
+import ./sweep/reference
 
 fn level_bits(gain: u32) -> i32 { Gain { bits: gain }.to_decibels().bits }
 fn gain_bits(decibels: i32) -> u32 { Decibels { bits: decibels * 65_536 }.to_gain().bits }

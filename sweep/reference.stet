@@ -6,6 +6,7 @@ const units_per_gain = 16_777_216.0
 
 // Whether a level is within the stated error of a gain's true level. Both are given as their bits.
 pub fn is_level_of(level: i32, gain: u32) -> Bool {
+  if gain == 0 { return level == -2_147_483_648 }
   exact = 20.0 * (F64(gain) / units_per_gain).log10() * units_per_decibel
   (F64(level) - exact).abs() <= 0.53
 }

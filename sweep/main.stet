@@ -1,0 +1,52 @@
+// Converts every one of the 2^32 gains and 2^32 levels. Each answer has to be within the stated
+// error of the reference, and no lower than the one before.
+//
+// The reference is slow, so it's only asked at the ends of each run of equal answers. The true
+// curve only rises, so an answer that's close enough at both ends is close enough between them.
+
+import decibels { Decibels, Gain }
+import parallel
+import ./reference
+
+// Each block overlaps the next by one input, so that every pair of neighbors is compared.
+const stride = 1 << 14
+const blocks = (1 << 32) / stride
+
+// Each case has the bits of the input.
+type Wrong = too_far(Int) | falls_after(Int)
+
+fn main() {
+  numbers = List.filled_by(blocks, i => i)
+  _ = parallel.map(numbers, block => check_gains(block * stride))
+  Console.print("every gain has the right level")
+  _ = parallel.map(numbers, block => check_levels(block * stride + i32.min_value()))
+  Console.print("every level has the right gain")
+}
+
+fn check_gains(first: Int) {
+  size = min(stride + 1, u32.max_value() - first + 1)
+  gains = List.filled_by(size, i => Gain { bits: u32(first + i) })
+  var levels = List.filled(size, decibels.silence)
+  decibels.gains_to_decibels(gains, edit levels)
+  check_runs(first, levels, i => reference.is_level_of(levels[i].bits, gains[i].bits))
+}
+
+fn check_levels(first: Int) {
+  size = min(stride + 1, i32.max_value() - first + 1)
+  levels = List.filled_by(size, i => Decibels { bits: i32(first + i) })
+  var gains = List.filled(size, decibels.zero_gain)
+  decibels.decibels_to_gains(levels, edit gains)
+  check_runs(first, gains, i => reference.is_gain_of(gains[i].bits, levels[i].bits))
+}
+
+fn check_runs<T: Ordered + Equal>(first: Int, answers: [T], is_close: fn(Int) -> Bool) {
+  last = answers.size - 1
+  if not is_close(0) { fail Wrong.too_far(first) }
+  if not is_close(last) { fail Wrong.too_far(first + last) }
+  for i in 0..last {
+    if answers[i] == answers[i + 1] { continue }
+    if answers[i] > answers[i + 1] { fail Wrong.falls_after(first + i) }
+    if not is_close(i) { fail Wrong.too_far(first + i) }
+    if not is_close(i + 1) { fail Wrong.too_far(first + i + 1) }
+  }
+}

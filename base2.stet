@@ -4,6 +4,8 @@
 // Q1.31, so that the product of two fits in 64 bits. Its 7 extra bits are guard bits, which soak up
 // the rounding of the 24 multiplications.
 
+part proofs/exp2_rises
+
 pub const fraction_bits = 24
 
 pub type Logarithm = Int where 0 <= it < 32 << fraction_bits
@@ -60,9 +62,15 @@ type Drop = u32 where it <= 34 << fraction_bits
 
 // Returns 2^exponent, rounded to a whole number. It saturates at the largest u32.
 pub inline fn exp2(exponent: Int) -> u32 {
+  claim result == power(exponent)
+
   drop = drop_of(exponent)
   var mantissa = mantissa_one
-  for k in 0..fraction_bits { mantissa = apply_bit(mantissa, drop, k) }
+  for k in 0..fraction_bits {
+    invariant mantissa == product(drop, k)
+
+    mantissa = apply_bit(mantissa, drop, k)
+  }
 
   shift_into_range(mantissa, drop)
 }

@@ -42,6 +42,7 @@ pub inline fn Gain.to_decibels(self) -> Decibels {
 // +48.16 dB saturates at max_gain, and one below -150.51 dB rounds to zero, as silence does.
 pub inline fn Decibels.to_gain(self) -> Gain {
   claim if self == silence { result.bits == 0 }
+  claim if @bits > 3_156_528 { result.bits == 0xffff_ffff }  // 20 log10(256) is 3,156,528.3 units.
   claim never allocates
   claim terminates
 
@@ -92,7 +93,7 @@ inline fn level_of(exponent: base2.Logarithm) -> Decibels {
 }
 
 // Returns the base-2 logarithm of the bits of this level's gain.
-inline fn exponent_of(level: Decibels) -> Int {
+internal inline fn exponent_of(level: Decibels) -> Int {
   scaled = Int(level.bits) * doublings_per_decibel
   unity_exponent + shift_rounded(scaled, level_fraction_bits + 33 - base2.fraction_bits)
 }

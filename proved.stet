@@ -1,6 +1,7 @@
 // Laws that relate several calls.
 
-import ./decibels { Fader, Step, top_step }
+import ./base2
+import ./decibels { Decibels, Fader, Step, top_step }
 
 // A fader has few enough steps to try them all. The build does that as it makes `tried`, since it
 // tests this `where` then, and it stops if any step fails.
@@ -16,4 +17,20 @@ pub proof fn a_step_survives_the_round_trip(fader: Fader) {
 
   prove tried.last == top_step
   prove round_trip(fader.step) == fader.step
+}
+
+// A higher level never has a lower gain.
+pub proof fn gain_rises_with_level(low: Decibels, high: Decibels) {
+  require low.bits <= high.bits
+  claim low.to_gain().bits <= high.to_gain().bits
+
+  base2.power_rises(decibels.exponent_of(low), decibels.exponent_of(high))
+}
+
+// Raising a fader never lowers its gain.
+pub proof fn raising_a_fader_never_lowers_its_gain(fader: Fader, steps: Int) {
+  require steps >= 0
+  claim fader.gain().bits <= fader.moved(steps).gain().bits
+
+  gain_rises_with_level(fader.level(), fader.moved(steps).level())
 }

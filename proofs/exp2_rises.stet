@@ -1,0 +1,98 @@
+// Why exp2 never falls as its exponent rises, in spite of its rounding.
+//
+// Take two drops, and the first bit at which they differ. The larger drop's mantissa is multiplied
+// by that bit's factor, and falls behind. All the later factors together come to less of a cut than
+// that one, by more than their rounding can make up, so it never catches up.
+
+part of base2
+
+// The mantissa once the first k fraction bits have been applied.
+spec fn product(drop: Drop, k: Int) -> u32 {
+  require 0 <= k <= fraction_bits
+
+  if k == 0 { mantissa_one } else { apply_bit(product(drop, k - 1), drop, k - 1) }
+}
+
+pub spec fn power(exponent: Int) -> u32 {
+  shift_into_range(product(drop_of(exponent), fraction_bits), drop_of(exponent))
+}
+
+// Whether `low` is so far behind after k bits that it stays behind even if `high` gets all the
+// other factors. Each step uses up 6 units of margin on rounding.
+spec fn is_behind(low: Int, high: Int, k: Int) -> Bool {
+  require 0 <= k <= fraction_bits
+
+  low * (1 << 32) <= high * (if k == 0 { 1 << 31 } else { Int(factors[k - 1]) + 6 * k })
+}
+
+proof fn stays_behind(low: u32, high: u32, drop: u32, k: Int) {
+  require 0 <= k < fraction_bits, low >= 1 << 30, is_behind(low, high, k)
+  claim is_behind(low, apply_bit(high, drop, k), k + 1) by { cases k }
+}
+
+proof fn product_is_in_range(drop: Drop, k: Int) {
+  require 0 <= k <= fraction_bits
+  claim is_behind(1 << 30, product(drop, k), k)
+  claim 1 << 30 <= product(drop, k) <= 1 << 31
+
+  if k > 0 {
+    product_is_in_range(drop, k - 1)
+    stays_behind(1 << 30, product(drop, k - 1), drop, k - 1)
+  }
+}
+
+spec fn top_bits(drop: Drop, k: Int) -> u32 {
+  require 0 <= k <= fraction_bits
+
+  drop >> (fraction_bits - k)
+}
+
+proof fn products_keep_order(a: Drop, b: Drop, k: Int) {
+  require 0 <= k <= fraction_bits, a <= b, top_bits(a, 0) == top_bits(b, 0)
+  claim if top_bits(a, k) == top_bits(b, k) {
+    product(a, k) == product(b, k)
+  } else {
+    is_behind(product(b, k), product(a, k), k)
+  }
+
+  if k > 0 {
+    products_keep_order(a, b, k - 1)
+    product_is_in_range(b, k - 1)
+    if top_bits(a, k - 1) == top_bits(b, k - 1) {
+      first_difference(product(a, k - 1), a, b, k - 1)
+    } else {
+      prove top_bits(a, k) != top_bits(b, k) by bits
+      stays_behind(product(b, k - 1), product(a, k - 1), a, k - 1)
+      prove product(b, k) <= product(b, k - 1)
+    }
+  }
+}
+
+proof fn first_difference(mantissa: u32, a: Drop, b: Drop, k: Int) {
+  require 0 <= k < fraction_bits, mantissa >= 1 << 30, a <= b, top_bits(a, k) == top_bits(b, k)
+  claim if top_bits(a, k + 1) == top_bits(b, k + 1) {
+    apply_bit(mantissa, a, k) == apply_bit(mantissa, b, k)
+  } else {
+    is_behind(apply_bit(mantissa, b, k), apply_bit(mantissa, a, k), k + 1)
+  } by {
+    cases k
+  }
+}
+
+pub proof fn power_rises(low: Int, high: Int) {
+  require low <= high
+  claim power(low) <= power(high)
+
+  spec a = drop_of(high)
+  spec b = drop_of(low)
+  product_is_in_range(a, fraction_bits)
+  product_is_in_range(b, fraction_bits)
+  if top_bits(a, 0) == top_bits(b, 0) { products_keep_order(a, b, fraction_bits) }
+  shifts_keep_order(product(a, fraction_bits), a, product(b, fraction_bits), b)
+}
+
+proof fn shifts_keep_order(high: u32, a: Drop, low: u32, b: Drop) {
+  require a <= b, 1 << 30 <= high <= 1 << 31, low <= 1 << 31
+  require low <= high or top_bits(a, 0) != top_bits(b, 0)
+  claim shift_into_range(low, b) <= shift_into_range(high, a) by bits
+}

@@ -4,7 +4,7 @@
 // Q1.31, so that the product of two fits in 64 bits. Its 7 extra bits are guard bits, which soak up
 // the rounding of the 24 multiplications.
 
-part proofs/exp2_rises
+part proofs/exp2_rises, proofs/log2_rises
 
 pub const fraction_bits = 24
 
@@ -16,10 +16,12 @@ type Mantissa = u64 where it < 1 << 32
 // Returns log2(n), rounded down. The truncated squares can cost one more unit in the last place.
 pub inline fn log2(n: u32) -> Logarithm {
   require n > 0
+  claim result == logarithm(n)
 
   var (mantissa, exponent) = normalize(n)
   for k in 0..fraction_bits {
     invariant exponent < 32 << k
+    invariant (mantissa, exponent) == extracted(n, k)
 
     (mantissa, exponent) = extract_bit(mantissa, exponent)
   }
@@ -39,6 +41,7 @@ inline fn normalize(n: u32) -> (Mantissa, u64) {
 // This appends that bit to the exponent, and brings the square back below 2.
 inline fn extract_bit(mantissa: Mantissa, exponent: u64) -> (Mantissa, u64) {
   require exponent < 16 << fraction_bits
+  claim result == next_state(mantissa, exponent)
 
   // Narrowing first lets vector code use a single 32-bit multiplication.
   square = u64(u32(mantissa)) * u64(u32(mantissa))

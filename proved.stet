@@ -1,7 +1,7 @@
 // Laws that relate several calls.
 
 import ./base2
-import ./decibels { Decibels, Fader, Step, top_step }
+import ./decibels { Decibels, Fader, Gain, Step, top_step }
 
 // A fader has few enough steps to try them all. The build does that as it makes `tried`, since it
 // tests this `where` then, and it stops if any step fails.
@@ -33,4 +33,12 @@ pub proof fn raising_a_fader_never_lowers_its_gain(fader: Fader, steps: Int) {
   claim fader.gain().bits <= fader.moved(steps).gain().bits
 
   gain_rises_with_level(fader.level(), fader.moved(steps).level())
+}
+
+// A higher gain never reads as a lower level.
+pub proof fn level_rises_with_gain(low: Gain, high: Gain) {
+  require low.bits <= high.bits
+  claim low.to_decibels().bits <= high.to_decibels().bits
+
+  if low.bits > 0 { base2.logarithm_rises(low.bits, high.bits) }
 }

@@ -103,6 +103,7 @@ pub const lanes = 32
 
 pub inline fn log2_row(numbers: [u32; lanes]) -> [Logarithm; lanes] {
   require every lane in 0..lanes { numbers[lane] > 0 }
+  claim every lane in 0..lanes { result[lane] == logarithm(numbers[lane]) }
 
   var mantissas: [Mantissa; lanes] = [0; lanes], exponents = [u64(0); lanes]
   for lane in 0..lanes {
@@ -111,10 +112,13 @@ pub inline fn log2_row(numbers: [u32; lanes]) -> [Logarithm; lanes] {
 
   for k in 0..fraction_bits {
     invariant every i in 0..lanes { exponents[i] < 32 << k }
+    invariant every i in 0..lanes { (mantissas[i], exponents[i]) == extracted(numbers[i], k) }
 
     for lane in 0..lanes {
       invariant every i in 0..lane { exponents[i] < 64 << k }
       invariant every i in lane..lanes { exponents[i] < 32 << k }
+      invariant every i in 0..lane { (mantissas[i], exponents[i]) == extracted(numbers[i], k + 1) }
+      invariant every i in lane..lanes { (mantissas[i], exponents[i]) == extracted(numbers[i], k) }
 
       (mantissas[lane], exponents[lane]) = extract_bit(mantissas[lane], exponents[lane])
     }
@@ -126,10 +130,19 @@ pub inline fn log2_row(numbers: [u32; lanes]) -> [Logarithm; lanes] {
 }
 
 pub inline fn exp2_row(exponents: [Int; lanes]) -> [u32; lanes] {
+  claim every lane in 0..lanes { result[lane] == power(exponents[lane]) }
+
   var drops: [Drop; lanes] = [0; lanes], mantissas = [mantissa_one; lanes]
   for lane in 0..lanes { drops[lane] = drop_of(exponents[lane]) }
   for k in 0..fraction_bits {
-    for lane in 0..lanes { mantissas[lane] = apply_bit(mantissas[lane], drops[lane], k) }
+    invariant every i in 0..lanes { mantissas[i] == product(drops[i], k) }
+
+    for lane in 0..lanes {
+      invariant every i in 0..lane { mantissas[i] == product(drops[i], k + 1) }
+      invariant every i in lane..lanes { mantissas[i] == product(drops[i], k) }
+
+      mantissas[lane] = apply_bit(mantissas[lane], drops[lane], k)
+    }
   }
 
   var powers = [u32(0); lanes]

@@ -1,0 +1,53 @@
+fn steady(sample: Sample) -> Block { [sample; block_size] }
+
+fn on_first_channel(sample: Sample) -> [Block; channel_count] {
+  [steady(sample), steady(0), steady(0), steady(0)]
+}
+
+test "at unity, the output is the sum of the channels" {
+  var desk = Desk {}
+  expect desk.mix([steady(1), steady(20), steady(-300), steady(4000)]) == steady(3721)
+}
+
+test "faders in a row add their decibels" {
+  var desk = Desk {}
+  desk.channels[0].fader = Fader.nearest(Decibels(-26))
+  desk.master.fader = Fader.nearest(Decibels(6))
+
+  // Each fader rounds. The channel's 50,118.72 becomes 50,119, which the master makes 100,000.55.
+  expect desk.mix(on_first_channel(1_000_000)) == steady(100_001)
+}
+
+test "with a full-scale input, the meter reads what the fader is set to" {
+  for step in 0..=decibels.top_step {
+    var desk = Desk {}
+    desk.channels[0].fader = Fader { step }
+    _ = desk.mix(on_first_channel(-full_scale))
+    expect Fader.nearest(desk.channels[0].meter).step == step
+  }
+}
+
+test "a fader that's off lets nothing through" (sample: Sample) {
+  var desk = Desk {}
+  desk.channels[0].fader = Fader { step: 0 }
+  desk.master.fader = Fader { step: decibels.top_step }
+  expect desk.mix(on_first_channel(sample)) == steady(0)
+  expect desk.channels[0].meter == silence and desk.master.meter == silence
+}
+
+test "with everything at the top, the output clips and the meter shows the overload" {
+  sample: Sample = each(-full_scale, full_scale - 1)
+  top = Strip { fader: Fader { step: decibels.top_step } }
+  var desk = Desk { channels: [top; channel_count], master: top }
+  expect desk.mix([steady(sample); channel_count]) == steady(sample)
+  expect "{desk.master.meter}" == "+36.04 dB"
+}
+
+test "a meter falls by 20 dB a second, and ends at silence" {
+  var desk = Desk {}
+  _ = desk.mix(on_first_channel(-full_scale))
+  for _ in 0..100 { _ = desk.mix(on_first_channel(0)) }
+  expect "{desk.master.meter}" == "-20.00 dB"
+  for _ in 0..400 { _ = desk.mix(on_first_channel(0)) }
+  expect desk.master.meter == silence
+}

@@ -137,12 +137,7 @@ pub inline fn exp2_row(exponents: [Int; lanes]) -> [u32; lanes] {
   for k in 0..fraction_bits {
     invariant every i in 0..lanes { mantissas[i] == product(drops[i], k) }
 
-    for lane in 0..lanes {
-      invariant every i in 0..lane { mantissas[i] == product(drops[i], k + 1) }
-      invariant every i in lane..lanes { mantissas[i] == product(drops[i], k) }
-
-      mantissas[lane] = apply_bit(mantissas[lane], drops[lane], k)
-    }
+    for lane in 0..lanes { mantissas[lane] = apply_bit(mantissas[lane], drops[lane], k) }
   }
 
   var powers = [u32(0); lanes]

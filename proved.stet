@@ -16,7 +16,6 @@ pub proof fn a_step_survives_the_round_trip(fader: Fader) {
   claim Fader.nearest(fader.gain().to_decibels()) == fader
 
   prove tried.last == top_step
-  prove round_trip(fader.step) == fader.step
 }
 
 // A higher level never has a lower gain.

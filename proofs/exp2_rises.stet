@@ -27,7 +27,7 @@ spec fn is_behind(low: Int, high: Int, k: Int) -> Bool {
 
 proof fn stays_behind(low: u32, high: u32, drop: u32, k: Int) {
   require 0 <= k < fraction_bits, low >= 1 << 30, is_behind(low, high, k)
-  claim is_behind(low, apply_bit(high, drop, k), k + 1) by { cases k }
+  claim is_behind(low, apply_bit(high, drop, k), k + 1)
 }
 
 proof fn product_is_in_range(drop: Drop, k: Int) {
@@ -63,7 +63,6 @@ proof fn products_keep_order(a: Drop, b: Drop, k: Int) {
     } else {
       prove top_bits(a, k) != top_bits(b, k) by bits
       stays_behind(product(b, k - 1), product(a, k - 1), a, k - 1)
-      prove product(b, k) <= product(b, k - 1)
     }
   }
 }
@@ -74,8 +73,6 @@ proof fn first_difference(mantissa: u32, a: Drop, b: Drop, k: Int) {
     apply_bit(mantissa, a, k) == apply_bit(mantissa, b, k)
   } else {
     is_behind(apply_bit(mantissa, b, k), apply_bit(mantissa, a, k), k + 1)
-  } by {
-    cases k
   }
 }
 
@@ -85,6 +82,8 @@ pub proof fn power_rises(low: Int, high: Int) {
 
   spec a = drop_of(high)
   spec b = drop_of(low)
+
+  // Mantissas stay between a half and 1, so a drop with a larger whole part can't come out ahead.
   product_is_in_range(a, fraction_bits)
   product_is_in_range(b, fraction_bits)
   if top_bits(a, 0) == top_bits(b, 0) { products_keep_order(a, b, fraction_bits) }

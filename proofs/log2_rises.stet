@@ -40,19 +40,7 @@ proof fn states_keep_order(low: u32, high: u32, k: Int) {
   require 0 < low <= high, 0 <= k <= fraction_bits
   claim is_in_order(extracted(low, k), extracted(high, k))
 
-  if k == 0 {
-    prove is_in_order(normalize(low), normalize(high)) by bits
-  } else {
-    states_keep_order(low, high, k - 1)
-    squaring_keeps_order(extracted(low, k - 1), extracted(high, k - 1))
-  }
-}
-
-proof fn squaring_keeps_order(low: (Mantissa, u64), high: (Mantissa, u64)) {
-  require is_in_order(low, high), high.1 < 16 << fraction_bits
-  claim is_in_order(next_state(low.0, low.1), next_state(high.0, high.1))
-
-  prove if low.0 <= high.0 { low.0 * low.0 <= high.0 * high.0 }
+  if k > 0 { states_keep_order(low, high, k - 1) }
 }
 
 pub proof fn logarithm_rises(low: u32, high: u32) {

@@ -10,3 +10,11 @@ None. SPEC.md leaves the formats and the fader to the builder.
 4. **Off is off.** Zero gain means silence, silence means zero gain, and no boost brings either back.
 5. **Too loud stays loud.** A value that's too large to represent saturates. It never wraps around or panics.
 6. **It's safe in an audio callback.** A conversion allocates nothing, and ten million take a few seconds at most.
+
+## Other rules that a user would notice
+- A tie rounds up, toward plus infinity: half gain turns a sample of 3 into 2, and -3 into -1. Printing is the exception, and rounds a tie away from zero.
+- `Fader.nearest` gives off for a level that's more than half a step below -96 dB, so a fader is never set more than half a step louder than was asked.
+- A written number or a sum of levels at or below -32,768 dB becomes silence.
+- `Gain.from_ratio` rounds a ratio below 2^-25 (-150.51 dB) to zero, so the faintest 32-bit samples meter as silence.
+- A level that prints as zero has no sign.
+- The demo's meters come after their faders, and fall by 20 dB a second until they reach -96 dB. Its output clips at 24 bits, and the master's meter reads the level before that.

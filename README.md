@@ -1,2 +1,67 @@
 # decibels
-Converts between decibels and gains with integers alone, for the faders and meters of a mixing desk.
+Converts between decibels and gains with integers alone, for the faders and meters of a mixing desk. The logarithm counts leading zeros, and then finds 24 fraction bits by repeated squaring. The exponential multiplies a constant for each set fraction bit, and shifts the result into range.
+
+Add it to a program with `stet add PATH/TO/THIS/FOLDER audio/decibels`, and then:
+
+```stet
+import audio/decibels { Decibels, Fader, Gain }
+
+fn main() {
+  // A fader gives the gain to multiply the audio by.
+  fader = Fader.nearest(Decibels(-6))
+  sample = fader.gain().apply(20_000)
+  Console.print("{sample}")  // 10024
+
+  // A meter shows a peak as a level, here against 16-bit full scale.
+  level = Gain.from_ratio(u32(sample.abs()), 32_768).to_decibels()
+  Console.print("{level}")  // -10.29 dB
+}
+```
+
+demo/ is a four-channel desk that plays tones and prints its meters. To run it: `stet build demo/main.stet -o tmp/demo && tmp/demo`.
+
+## Formats
+| Type | Field | Range |
+|-|-|-|
+| `Gain` | `bits`, unsigned Q8.24 | From `zero_gain`, through `unity_gain`, to `max_gain`, just under 256. Apart from zero, they run from -144.49 dB to +48.16 dB. |
+| `Decibels` | `bits`, signed Q16.16 | ±32,768 dB. The lowest value is `silence`, which prints as `-inf dB`. |
+| `Fader` | `step`, from 0 to `top_step` (1,081) | Step 0 is off. The rest run from -96 dB to +12 dB in steps of 0.1 dB, with 0 dB at `unity_step`. |
+
+All three compare with `<` and `==`.
+
+| Call | What it does |
+|-|-|
+| `gain.to_decibels()` | Converts, to **within 0.53 of a unit** (0.000009 dB). Zero gain is silence. |
+| `level.to_gain()` | Converts, to **within half a unit plus 4 parts in 100 million**. It saturates above +48.16 dB, and rounds to zero below -150.51 dB. |
+| `gains_to_decibels(gains, edit levels)`, `decibels_to_gains(levels, edit gains)` | Convert a whole slice, with vector instructions. The two slices have to be the same size. |
+| `Decibels(-6.5)`, `level.number()` | Go from and to a decimal number with four places. Silence has no number. |
+| `gain.apply(sample)` | Scales an i32 sample. |
+| `gain.times(other)`, `level.plus(other)` | Combine two stages. Silence plus anything is silence. |
+| `Gain.from_ratio(amplitude, full_scale)` | Turns a peak into a gain, for a meter. |
+| `Fader.nearest(level)`, `fader.moved(steps)` | Set a fader. It stops at its ends. |
+| `fader.level()`, `fader.gain()` | Read a fader. |
+
+A result that's too large saturates. A gain's unit is 2^-24, so very small gains are coarse: half a unit is 0.0003 dB at -60 dB, and 0.017 dB at -96 dB.
+
+## Speed
+Ten million conversions on one core of a Xeon with AVX-512, from bench/main.stet:
+
+| | In a plain loop | As a slice |
+|-|-:|-:|
+| Gains to decibels | 0.33 s | 0.05 s |
+| Decibels to gains | 0.12 s | 0.04 s |
+
+## What's proved
+- Every fader step, converted to a gain and back, rounds to the same step. This rests on the build, which tries each step.
+- Raising a fader never lowers its gain. Nor does raising any level, and a higher gain never reads as a lower level.
+- Zero gain, and no other, converts to silence. Silence converts to zero gain, which turns every sample into 0.
+- Every level above that of a gain of 256 converts to `max_gain`. `apply`, `times`, `from_ratio` and `plus` give the nearest answer that fits, so they never wrap. `plus` keeps silence silent.
+- Converting a slice gives exactly what converting its items does.
+- No call panics, given slices of the same size, a step that's in range and a full scale above zero.
+- The conversions, those four sums, the fader's calls and the demo's `mix` allocate nothing.
+
+## What's only tested
+- The two error bounds. test/sweep.sh checks all 2^32 gains and all 2^32 levels against double-precision floating point.
+- That each fader step has the level that it's marked with, that off is zero gain and 0 dB is unity, and that each step has more gain than the one below. Every step is tried.
+- Where `Fader.nearest` puts a level between steps, decimal numbers and printing.
+- The speed, and what the demo's desk plays and shows.

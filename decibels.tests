@@ -1,3 +1,4 @@
+import ./sweep/plain
 import ./sweep/reference
 
 fn level_bits(gain: u32) -> i32 { Gain { bits: gain }.to_decibels().bits }
@@ -47,6 +48,15 @@ test "a gain is within the stated error, and rises, across the whole range" (off
     level = Decibels { bits: i32(decibels * 65_536 + offset) }
     expect reference.is_gain_of(level.to_gain().bits, level.bits)
     expect level.to_gain() <= Decibels { bits: level.bits + 1 }.to_gain()
+  }
+}
+
+test "both conversions give the plain version's answers, at every size" (bits: u32) {
+  for shift in 0..32 {
+    gain = Gain { bits: bits >> shift }
+    level = Decibels { bits: i32.wrap(bits) >> shift }
+    expect gain.to_decibels().bits == plain.level_of(gain.bits)
+    expect level.to_gain().bits == plain.gain_of(level.bits)
   }
 }
 
@@ -110,6 +120,36 @@ test "a ratio of amplitudes is a gain" {
   expect Gain.from_ratio(16_384, 32_768) == half
   expect Gain.from_ratio(2, 3).bits == 11_184_811
   expect Gain.from_ratio(0, 32_768) == zero_gain
+}
+
+// These two work their answers out in 128 bits, straight from the formats.
+test "a gain of any size scales a sample of any size" (gain: u32, sample: i32, shift: u8) {
+  small = sample >> Int(shift % 32)
+  for zeros in 0..32 {
+    bits = (gain | 0x8000_0000) >> zeros
+    exact = (i128(small) * i128(bits) + (1 << 23)) >> 24
+    expect i128(Gain { bits }.apply(small)) == exact.clamp(-1 << 31, (1 << 31) - 1)
+  }
+}
+
+test "a ratio is the nearest gain, whether or not full scale is a power of two" (amplitude: u32) {
+  for power in 0..32 {
+    for full_scale in max((1 << power) - 1, 1)..=(1 << power) + 1 {
+      exact = ((i128(amplitude) << 25) + i128(full_scale)) / (2 * i128(full_scale))
+      expect i128(Gain.from_ratio(amplitude, u32(full_scale)).bits) == min(exact, 0xffff_ffff)
+    }
+  }
+}
+
+test "a sample or a ratio saturates just where it stops fitting" {
+  double = Gain { bits: 1 << 25 }
+  expect double.apply((1 << 30) - 1) == i32.max_value() - 1
+  expect double.apply(1 << 30) == i32.max_value()
+  expect double.apply((-1 << 30) + 1) == i32.min_value() + 2
+  expect double.apply(each(-1 << 30, (-1 << 30) - 1)) == i32.min_value()
+  expect Gain { bits: (1 << 24) + 1 }.apply(i32.max_value()) == i32.max_value()
+  expect Gain.from_ratio((1 << 31) - 1, 1 << 23).bits == 0xffff_fffe
+  expect Gain.from_ratio(1 << 31, 1 << 23) == max_gain
 }
 
 test "levels add, but nothing lifts silence" (boost: Decibels) {

@@ -1,11 +1,12 @@
-// Converts every one of the 2^32 gains and 2^32 levels. Each answer has to be within the stated
-// error of the reference, and no lower than the one before.
+// Converts every one of the 2^32 gains and 2^32 levels. Each answer has to be the plain version's,
+// within the stated error of the reference, and no lower than the one before.
 //
-// The reference is slow, so it's only asked at the ends of each run of equal answers. The true
-// curve only rises, so an answer that's close enough at both ends is close enough between them.
+// Those two are slow, so they're only asked at the ends of each run of equal answers. Both curves
+// only rise, so an answer that's right at both ends is right between them.
 
 import decibels { Decibels, Gain }
 import parallel
+import ./plain
 import ./reference
 
 // Each block overlaps the next by one input, so that every pair of neighbors is compared.
@@ -13,7 +14,7 @@ const stride = 1 << 14
 const blocks = (1 << 32) / stride
 
 // Each case has the bits of the input.
-type Wrong = too_far(Int) | falls_after(Int)
+type Wrong = answer_at(Int) | falls_after(Int)
 
 fn main() {
   numbers = List.filled_by(blocks, i => i)
@@ -28,7 +29,7 @@ fn check_gains(first: Int) {
   gains = List.filled_by(size, i => Gain { bits: u32(first + i) })
   var levels = List.filled(size, decibels.silence)
   decibels.gains_to_decibels(gains, edit levels)
-  check_runs(first, levels, i => reference.is_level_of(levels[i].bits, gains[i].bits))
+  check_runs(first, levels, i => is_level_of(levels[i].bits, gains[i].bits))
 }
 
 fn check_levels(first: Int) {
@@ -36,17 +37,25 @@ fn check_levels(first: Int) {
   levels = List.filled_by(size, i => Decibels { bits: i32(first + i) })
   var gains = List.filled(size, decibels.zero_gain)
   decibels.decibels_to_gains(levels, edit gains)
-  check_runs(first, gains, i => reference.is_gain_of(gains[i].bits, levels[i].bits))
+  check_runs(first, gains, i => is_gain_of(gains[i].bits, levels[i].bits))
 }
 
-fn check_runs<T: Ordered + Equal>(first: Int, answers: [T], is_close: fn(Int) -> Bool) {
+fn is_level_of(level: i32, gain: u32) -> Bool {
+  level == plain.level_of(gain) and reference.is_level_of(level, gain)
+}
+
+fn is_gain_of(gain: u32, level: i32) -> Bool {
+  gain == plain.gain_of(level) and reference.is_gain_of(gain, level)
+}
+
+fn check_runs<T: Ordered + Equal>(first: Int, answers: [T], is_right: fn(Int) -> Bool) {
   last = answers.size - 1
-  if not is_close(0) { fail Wrong.too_far(first) }
-  if not is_close(last) { fail Wrong.too_far(first + last) }
+  if not is_right(0) { fail Wrong.answer_at(first) }
+  if not is_right(last) { fail Wrong.answer_at(first + last) }
   for i in 0..last {
     if answers[i] == answers[i + 1] { continue }
     if answers[i] > answers[i + 1] { fail Wrong.falls_after(first + i) }
-    if not is_close(i) { fail Wrong.too_far(first + i) }
-    if not is_close(i + 1) { fail Wrong.too_far(first + i + 1) }
+    if not is_right(i) { fail Wrong.answer_at(first + i) }
+    if not is_right(i + 1) { fail Wrong.answer_at(first + i + 1) }
   }
 }

@@ -4,6 +4,9 @@
 
 part of decibels
 
+// Adding this to a product rounds it to the nearest, once a gain's fraction bits are shifted off.
+const half_unit = 1 << (gain_fraction_bits - 1)
+
 // Returns the sample times this gain, rounded to the nearest. It saturates at the ends of an i32.
 pub inline fn Gain.apply(self, sample: i32) -> i32 {
   claim result == nearest(Int(sample) * @bits, 1 << 24).clamp(-1 << 31, (1 << 31) - 1)
@@ -20,24 +23,31 @@ pub inline fn Gain.apply(self, sample: i32) -> i32 {
 
 // Returns the gain of two stages in a row, rounded to the nearest. It saturates at max_gain.
 pub fn Gain.times(self, other: Gain) -> Gain {
-  claim result.bits == min(nearest(Int(@bits) * other.bits, 1 << 24), (1 << 32) - 1)
+  tested claim result.bits == min(nearest(Int(@bits) * other.bits, 1 << 24), (1 << 32) - 1)
 
   // A boost never makes a gain lower, as it would if the product wrapped.
   claim if other.bits >= 1 << 24 { result.bits >= @bits }
   claim never allocates
 
-  saturated_gain(rounded_ratio(i128(@bits) * i128(other.bits), unity_gain.bits))
+  saturated_gain((u64(@bits) * other.bits + half_unit) >> gain_fraction_bits)
 }
 
 pub type FullScale = u32 where it > 0
 
 // Returns the gain that takes full scale to this amplitude, rounded to the nearest. A meter shows
 // that gain's level. It saturates at max_gain, and a ratio below 2^-25 rounds to zero.
-pub fn Gain.from_ratio(amplitude: u32, full_scale: FullScale) -> Gain {
-  claim result.bits == min(nearest(Int(amplitude) * (1 << 24), full_scale), (1 << 32) - 1)
+pub inline fn Gain.from_ratio(amplitude: u32, full_scale: FullScale) -> Gain {
+  tested claim result.bits == min(nearest(Int(amplitude) * (1 << 24), full_scale), (1 << 32) - 1)
   claim never allocates
 
-  saturated_gain(rounded_ratio(i128(amplitude) << gain_fraction_bits, full_scale))
+  // Full scale is usually a power of two, which needs no division and no rounding.
+  if full_scale.is_power_of_two() and full_scale <= unity_gain.bits {
+    shift = gain_fraction_bits - full_scale.trailing_zeros()
+    fits = amplitude <= max_gain.bits >> shift
+    return Gain { bits: if fits { amplitude << shift } else { max_gain.bits } }
+  }
+
+  saturated_gain(((u64(amplitude) << gain_fraction_bits) + full_scale / 2) / full_scale)
 }
 
 // Returns the sum of two levels. It saturates at the top, and at the bottom it becomes silence.
@@ -54,7 +64,7 @@ pub fn Decibels.plus(self, other: Decibels) -> Decibels {
   saturated_level(i128(@bits) + i128(other.bits))
 }
 
-fn saturated_gain(bits: i128) -> Gain { Gain { bits: u32(bits.clamp(0, u32.max_value())) } }
+inline fn saturated_gain(bits: u64) -> Gain { Gain { bits: u32(min(bits, u64(max_gain.bits))) } }
 
 // The whole number that's nearest to n / divisor, or the higher one in a tie.
 spec fn nearest(n: Int, divisor: Int) -> Int {

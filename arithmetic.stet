@@ -9,16 +9,32 @@ const half_unit = 1 << (gain_fraction_bits - 1)
 
 // Returns the sample times this gain, rounded to the nearest. It saturates at the ends of an i32.
 pub inline fn Gain.apply(self, sample: i32) -> i32 {
-  claim result == nearest(Int(sample) * @bits, 1 << 24).clamp(-1 << 31, (1 << 31) - 1)
+  tested claim result == nearest(Int(sample) * @bits, 1 << 24).clamp(-1 << 31, (1 << 31) - 1)
 
   // No sample changes its sign, as one that wrapped would. Zero gain lets nothing through.
-  claim if sample >= 0 { result >= 0 }
-  claim if sample <= 0 { result <= 0 }
-  claim if @bits == 0 { result == 0 }
+  tested claim if sample >= 0 { result >= 0 }
+  tested claim if sample <= 0 { result <= 0 }
+  tested claim if @bits == 0 { result == 0 }
   claim never allocates
 
-  scaled = shift_rounded(Int(sample) * @bits, gain_fraction_bits)
-  i32(scaled.clamp(i32.min_value(), i32.max_value()))
+  product = rounded_product(sample, @bits)
+  low_bits = i32.wrap(product >> gain_fraction_bits)
+
+  // A cut always fits. In a loop with one gain, the compiler makes this test just once.
+  if @bits <= unity_gain.bits { return low_bits }
+
+  // The product's top half says whether it fits, so vector code can test that in 32-bit lanes.
+  top = i32(product >> 32)
+  if top >= 1 << 23 { i32.max_value() } else if top < -1 << 23 { i32.min_value() } else { low_bits }
+}
+
+// Vectors can't multiply a signed number by an unsigned one. So this raises the sample by 2^31,
+// which flips its top bit, and takes the excess off the product.
+inline fn rounded_product(sample: i32, gain: u32) -> Int {
+  tested claim result == Int(sample) * gain + half_unit
+
+  raised = u32.wrap(sample) ^ (1 << 31)
+  Int.wrap(u64(raised) * u64(gain)) +% (half_unit - (Int(gain) << 31))
 }
 
 // Returns the gain of two stages in a row, rounded to the nearest. It saturates at max_gain.

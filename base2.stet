@@ -3,50 +3,72 @@
 // An exponent is a fixed-point number with 24 fraction bits. Both directions work on a mantissa in
 // Q1.31, so that the product of two fits in 64 bits. Its 7 extra bits are guard bits, which soak up
 // the rounding of the 24 multiplications.
+//
+// Neither direction has a branch, so a caller's plain loop over them becomes vector code, and
+// `simd512.enable` gets that loop a version for AVX-512. It only works if the steps are unrolled,
+// and in such a caller a single loop of 24 isn't. That's why they go in bytes and in digits.
+
+import cpu/simd512
 
 part proofs/exp2_rises, proofs/log2_rises
 
 pub const fraction_bits = 24
 
-pub type Logarithm = Int where 0 <= it < 32 << fraction_bits
-
-// It's kept as wide as its square, so that vector code doesn't repack it at each step.
-type Mantissa = u64 where it < 1 << 32
-
 // Returns log2(n), rounded down. The truncated squares can cost one more unit in the last place.
-pub inline fn log2(n: u32) -> Logarithm {
+pub inline fn log2(n: u32) -> u32 {
   require n > 0
-  claim result == logarithm(n)
+  tested claim result == logarithm(n)
 
-  var (mantissa, exponent) = normalize(n)
-  for k in 0..fraction_bits {
-    invariant exponent < 32 << k
-    invariant (mantissa, exponent) == extracted(n, k)
-
-    (mantissa, exponent) = extract_bit(mantissa, exponent)
+  simd512.enable()
+  var (mantissa, found) = normalize(n)
+  for byte in 0..fraction_bits / 8 {
+    for k in 0..8 {
+      (mantissa, found) = extract_bit(mantissa, found, 8 * byte + k)
+    }
   }
 
-  Int(exponent)
+  u32(found >> 32)
 }
 
 // Splits n into a mantissa from 1 up to 2, and the whole part of its logarithm.
-inline fn normalize(n: u32) -> (Mantissa, u64) {
+//
+// The mantissa is kept as wide as its square, so that vector code doesn't repack it at each step.
+// The bits that have been found are kept in the top half of a u64, where `square` reports them.
+inline fn normalize(n: u32) -> (u64, u64) {
   require n > 0
 
   zeros = n.leading_zeros()
-  (u64(n << zeros), u64(31 - zeros))
+  (u64(n << zeros), u64(31 - zeros) << 32)
 }
 
 // Squaring a mantissa doubles its logarithm, so the next fraction bit is 1 if the square reaches 2.
-// This appends that bit to the exponent, and brings the square back below 2.
-inline fn extract_bit(mantissa: Mantissa, exponent: u64) -> (Mantissa, u64) {
-  require exponent < 16 << fraction_bits
-  claim result == next_state(mantissa, exponent)
+// This adds it to those that have been found, as bit k from the top. Room is made for a byte at a
+// time, so most bits need no shift, and their eight masks can stay in registers.
+inline fn extract_bit(mantissa: u64, found: u64, k: Int) -> (u64, u64) {
+  require 0 <= k < fraction_bits
+  proved require mantissa < 1 << 32
+
+  (squared, reached_two) = square(mantissa)
+  earlier = if k % 8 == 0 { found <<% 8 } else { found }
+  (squared, earlier | (reached_two & (u64(1) << (39 - k % 8))))
+}
+
+// The lowest mantissa whose square reaches 2.
+const root_two = 0xb504_f334
+
+// Returns the square, halved if it reaches 2, and a mask whose bits 32 to 62 are all set if it did.
+inline fn square(mantissa: u64) -> (u64, u64) {
+  // So nothing below wraps. With plain operators, each caller's build would have to prove that
+  // again, and a guard that it left behind would keep the caller's loop from vectors.
+  proved require mantissa < 1 << 32
 
   // Narrowing first lets vector code use a single 32-bit multiplication.
-  square = u64(u32(mantissa)) * u64(u32(mantissa))
-  bit = square >> 63
-  ((square >> 31) >> Int(bit), 2 * exponent + bit)
+  product = u64(u32.wrap(mantissa)) * u64(u32.wrap(mantissa))
+
+  // This begins with 0x7fff_ffff below root_two, and with 0x8000_0000 from there on. So its top six
+  // bits are 31 or 32, which is the shift that's needed, and it's ready before the product is.
+  comparison = mantissa +% ((1 << 63) - root_two)
+  (product >> Int(comparison >> 58), ~comparison)
 }
 
 // Item k is 2^(-1/2^(k + 1)) in Q0.32: the factor for the fraction bit that's k places from the
@@ -101,31 +123,20 @@ inline fn shift_into_range(mantissa: u32, drop: Drop) -> u32 {
 
 pub const lanes = 32
 
-pub inline fn log2_row(numbers: [u32; lanes]) -> [Logarithm; lanes] {
+pub inline fn log2_row(numbers: [u32; lanes]) -> [u32; lanes] {
   require every lane in 0..lanes { numbers[lane] > 0 }
-  claim every lane in 0..lanes { result[lane] == logarithm(numbers[lane]) }
+  tested claim every lane in 0..lanes { result[lane] == logarithm(numbers[lane]) }
 
-  var mantissas: [Mantissa; lanes] = [0; lanes], exponents = [u64(0); lanes]
-  for lane in 0..lanes {
-    (mantissas[lane], exponents[lane]) = normalize(numbers[lane])
-  }
-
+  var mantissas = [u64(0); lanes], found = [u64(0); lanes]
+  for lane in 0..lanes { (mantissas[lane], found[lane]) = normalize(numbers[lane]) }
   for k in 0..fraction_bits {
-    invariant every i in 0..lanes { exponents[i] < 32 << k }
-    invariant every i in 0..lanes { (mantissas[i], exponents[i]) == extracted(numbers[i], k) }
-
     for lane in 0..lanes {
-      invariant every i in 0..lane { exponents[i] < 64 << k }
-      invariant every i in lane..lanes { exponents[i] < 32 << k }
-      invariant every i in 0..lane { (mantissas[i], exponents[i]) == extracted(numbers[i], k + 1) }
-      invariant every i in lane..lanes { (mantissas[i], exponents[i]) == extracted(numbers[i], k) }
-
-      (mantissas[lane], exponents[lane]) = extract_bit(mantissas[lane], exponents[lane])
+      (mantissas[lane], found[lane]) = extract_bit(mantissas[lane], found[lane], k)
     }
   }
 
-  var logarithms: [Logarithm; lanes] = [0; lanes]
-  for lane in 0..lanes { logarithms[lane] = Int(exponents[lane]) }
+  var logarithms = [u32(0); lanes]
+  for lane in 0..lanes { logarithms[lane] = u32(found[lane] >> 32) }
   logarithms
 }
 

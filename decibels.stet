@@ -35,7 +35,9 @@ pub inline fn Gain.to_decibels(self) -> Decibels {
   claim never allocates
   claim terminates
 
-  if @bits == 0 { silence } else { level_of(base2.log2(@bits)) }
+  // Zero has no logarithm, so it works on 1. A branch around that would keep a loop from vectors.
+  bits = level_of(base2.log2(max(@bits, 1))).bits
+  Decibels { bits: if @bits == 0 { silence.bits } else { bits } }
 }
 
 // Returns the gain of this level, within half a unit plus 4 parts in 100 million. A level above
@@ -87,8 +89,8 @@ const doublings_per_decibel = 1_426_757_253
 const unity_exponent = gain_fraction_bits << base2.fraction_bits
 
 // Returns the level of a gain whose bits have this base-2 logarithm.
-inline fn level_of(exponent: base2.Logarithm) -> Decibels {
-  scaled = (exponent - unity_exponent) * decibels_per_doubling
+inline fn level_of(exponent: u32) -> Decibels {
+  scaled = Int(exponent) * decibels_per_doubling - unity_exponent * decibels_per_doubling
   Decibels { bits: i32(shift_rounded(scaled, base2.fraction_bits + 28 - level_fraction_bits)) }
 }
 
@@ -100,9 +102,9 @@ internal inline fn exponent_of(level: Decibels) -> Int {
 
 // Divides by 2^places and rounds to the nearest, with ties going up.
 inline fn shift_rounded(n: Int, places: Int) -> Int {
-  require 2 <= places < 64
+  require 1 <= places <= 36, n < Int.max_value() - (1 << 35)
 
-  ((n >> (places - 1)) + 1) >> 1
+  (n + (1 << (places - 1))) >> places
 }
 
 // Divides and rounds to the nearest, with ties going up.

@@ -5,6 +5,8 @@
 
 part of base2
 
+type Mantissa = u64 where it < 1 << 32
+
 // It's opaque so that a proof about a loop doesn't reason about the multiplication.
 spec fn next_state(mantissa: Mantissa, exponent: u64) -> (Mantissa, u64) {
   opaque
@@ -21,7 +23,10 @@ spec fn extracted(n: u32, k: Int) -> (Mantissa, u64) {
   require n > 0, 0 <= k <= fraction_bits
   claim result.1 < 32 << k
 
-  if k == 0 { return normalize(n) }
+  if k == 0 {
+    return (u64(n << n.leading_zeros()), u64(31 - n.leading_zeros()))
+  }
+
   (mantissa, exponent) = extracted(n, k - 1)
   next_state(mantissa, exponent)
 }

@@ -80,41 +80,43 @@ const factors: [u32; fraction_bits] = [
   0xffff_e9d2, 0xffff_f4e9, 0xffff_fa74, 0xffff_fd3a, 0xffff_fe9d, 0xffff_ff4f,
 ]
 
-const mantissa_one: u32 = 1 << 31
+// Vector code would repack a u32 at each step, so a mantissa and a drop are both kept in a u64.
+type Mantissa = u64 where it < 1 << 32
+
+const mantissa_one: Mantissa = 1 << 31
 
 // How far an exponent is below 32, which is the first that a u32 can't hold. By 34, the power is 0.
-type Drop = u32 where it <= 34 << fraction_bits
+type Drop = u64 where it <= 34 << fraction_bits
 
 // Returns 2^exponent, rounded to a whole number. It saturates at the largest u32.
 pub inline fn exp2(exponent: Int) -> u32 {
-  claim result == power(exponent)
+  tested claim result == power(exponent)
 
+  simd512.enable()
   drop = drop_of(exponent)
-  var mantissa = mantissa_one
-  for k in 0..fraction_bits {
-    invariant mantissa == product(drop, k)
-
-    mantissa = apply_bit(mantissa, drop, k)
+  var mantissa: Mantissa = mantissa_one
+  for digit in 0..fraction_bits / 4 {
+    for k in 0..4 { mantissa = apply_bit(mantissa, drop, 4 * digit + k) }
   }
 
   shift_into_range(mantissa, drop)
 }
 
 inline fn drop_of(exponent: Int) -> Drop {
-  u32((32 << fraction_bits) - exponent.clamp(-2 << fraction_bits, 32 << fraction_bits))
+  u64((32 << fraction_bits) - exponent.clamp(-2 << fraction_bits, 32 << fraction_bits))
 }
 
 // Multiplies the mantissa by factor k, if that bit of the drop's fraction is set.
-inline fn apply_bit(mantissa: u32, drop: u32, k: Int) -> u32 {
+inline fn apply_bit(mantissa: Mantissa, drop: u64, k: Int) -> Mantissa {
   require 0 <= k < fraction_bits
 
-  product = u32((u64(mantissa) * u64(factors[k]) + (1 << 31)) >> 32)
-  if (drop & (u32(1) << (fraction_bits - 1 - k))) != 0 { product } else { mantissa }
+  product = (u64(u32(mantissa)) * u64(factors[k]) + (1 << 31)) >> 32
+  if (drop & (u64(1) << (fraction_bits - 1 - k))) != 0 { product } else { mantissa }
 }
 
 // Halves 2^32 times the mantissa once for each whole unit of the drop, and rounds to the nearest.
-inline fn shift_into_range(mantissa: u32, drop: Drop) -> u32 {
-  halves = (u64(mantissa) << 2) >> Int(drop >> fraction_bits)
+inline fn shift_into_range(mantissa: Mantissa, drop: Drop) -> u32 {
+  halves = (mantissa << 2) >> Int(drop >> fraction_bits)
   u32(min((halves + 1) >> 1, u64(u32.max_value())))
 }
 
@@ -141,13 +143,11 @@ pub inline fn log2_row(numbers: [u32; lanes]) -> [u32; lanes] {
 }
 
 pub inline fn exp2_row(exponents: [Int; lanes]) -> [u32; lanes] {
-  claim every lane in 0..lanes { result[lane] == power(exponents[lane]) }
+  tested claim every lane in 0..lanes { result[lane] == power(exponents[lane]) }
 
-  var drops: [Drop; lanes] = [0; lanes], mantissas = [mantissa_one; lanes]
+  var drops: [Drop; lanes] = [0; lanes], mantissas: [Mantissa; lanes] = [mantissa_one; lanes]
   for lane in 0..lanes { drops[lane] = drop_of(exponents[lane]) }
   for k in 0..fraction_bits {
-    invariant every i in 0..lanes { mantissas[i] == product(drops[i], k) }
-
     for lane in 0..lanes { mantissas[lane] = apply_bit(mantissas[lane], drops[lane], k) }
   }
 

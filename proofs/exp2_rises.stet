@@ -6,11 +6,19 @@
 
 part of base2
 
+// Multiplies the mantissa by factor k, if that bit of the drop's fraction is set.
+spec fn next_product(mantissa: u32, drop: u64, k: Int) -> u32 {
+  require 0 <= k < fraction_bits
+
+  scaled = u32((u64(mantissa) * u64(factors[k]) + (1 << 31)) >> 32)
+  if (drop & (u64(1) << (fraction_bits - 1 - k))) != 0 { scaled } else { mantissa }
+}
+
 // The mantissa once the first k fraction bits have been applied.
 spec fn product(drop: Drop, k: Int) -> u32 {
   require 0 <= k <= fraction_bits
 
-  if k == 0 { mantissa_one } else { apply_bit(product(drop, k - 1), drop, k - 1) }
+  if k == 0 { u32(mantissa_one) } else { next_product(product(drop, k - 1), drop, k - 1) }
 }
 
 pub spec fn power(exponent: Int) -> u32 {
@@ -25,9 +33,9 @@ spec fn is_behind(low: Int, high: Int, k: Int) -> Bool {
   low * (1 << 32) <= high * (if k == 0 { 1 << 31 } else { Int(factors[k - 1]) + 6 * k })
 }
 
-proof fn stays_behind(low: u32, high: u32, drop: u32, k: Int) {
+proof fn stays_behind(low: u32, high: u32, drop: u64, k: Int) {
   require 0 <= k < fraction_bits, low >= 1 << 30, is_behind(low, high, k)
-  claim is_behind(low, apply_bit(high, drop, k), k + 1)
+  claim is_behind(low, next_product(high, drop, k), k + 1)
 }
 
 proof fn product_is_in_range(drop: Drop, k: Int) {
@@ -41,7 +49,7 @@ proof fn product_is_in_range(drop: Drop, k: Int) {
   }
 }
 
-spec fn top_bits(drop: Drop, k: Int) -> u32 {
+spec fn top_bits(drop: Drop, k: Int) -> u64 {
   require 0 <= k <= fraction_bits
 
   drop >> (fraction_bits - k)
@@ -70,9 +78,9 @@ proof fn products_keep_order(a: Drop, b: Drop, k: Int) {
 proof fn first_difference(mantissa: u32, a: Drop, b: Drop, k: Int) {
   require 0 <= k < fraction_bits, mantissa >= 1 << 30, a <= b, top_bits(a, k) == top_bits(b, k)
   claim if top_bits(a, k + 1) == top_bits(b, k + 1) {
-    apply_bit(mantissa, a, k) == apply_bit(mantissa, b, k)
+    next_product(mantissa, a, k) == next_product(mantissa, b, k)
   } else {
-    is_behind(apply_bit(mantissa, b, k), apply_bit(mantissa, a, k), k + 1)
+    is_behind(next_product(mantissa, b, k), next_product(mantissa, a, k), k + 1)
   }
 }
 

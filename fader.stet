@@ -36,9 +36,22 @@ pub fn Fader.level(self) -> Decibels {
 }
 
 pub fn Fader.gain(self) -> Gain {
+  tested claim result == @level().to_gain()
   claim never allocates
 
-  @level().to_gain()
+  step_gains.gains[@step]
+}
+
+// The build converts each step's level in advance. The answers take 4 KB.
+type StepGains { gains: [Gain; top_step + 1] }
+  where every step in 0..=top_step { gains[step] == Fader { step }.level().to_gain() }
+
+const step_gains: StepGains = convert_steps()
+
+fn convert_steps() -> StepGains {
+  var gains = [zero_gain; top_step + 1]
+  for step in 0..=top_step { gains[step] = Fader { step }.level().to_gain() }
+  StepGains { gains }
 }
 
 // Returns this fader moved up by some steps, or down if they're negative. It stops at either end.

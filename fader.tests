@@ -1,3 +1,4 @@
+import ./sweep/plain
 import ./decibels { Decibels, Fader, Number, silence, top_step, unity_gain, zero_gain }
 
 test "the fader is off, and then marked from -96 dB to +12 dB in tenths" {
@@ -12,6 +13,12 @@ test "the fader is off, and then marked from -96 dB to +12 dB in tenths" {
 test "off is zero gain, and 0 dB is unity" {
   expect Fader { step: 0 }.gain() == zero_gain
   expect Fader { step: decibels.unity_step }.gain() == unity_gain
+}
+
+test "every step has the plain version's gain for its level" {
+  for step in 0..=top_step {
+    expect Fader { step }.gain().bits == plain.gain_of(Fader { step }.level().bits)
+  }
 }
 
 test "every step converted to a gain and back is the same step" {

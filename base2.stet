@@ -80,10 +80,7 @@ const factors: [u32; fraction_bits] = [
   0xffff_e9d2, 0xffff_f4e9, 0xffff_fa74, 0xffff_fd3a, 0xffff_fe9d, 0xffff_ff4f,
 ]
 
-// Vector code would repack a u32 at each step, so a mantissa and a drop are both kept in a u64.
-type Mantissa = u64 where it < 1 << 32
-
-const mantissa_one: Mantissa = 1 << 31
+const mantissa_one: u32 = 1 << 31
 
 // How far an exponent is below 32, which is the first that a u32 can't hold. By 34, the power is 0.
 type Drop = u64 where it <= 34 << fraction_bits
@@ -94,12 +91,12 @@ pub inline fn exp2(exponent: Int) -> u32 {
 
   simd512.enable()
   drop = drop_of(exponent)
-  var mantissa: Mantissa = mantissa_one
+  var wide = u64(mantissa_one) << 32
   for digit in 0..fraction_bits / 4 {
-    for k in 0..4 { mantissa = apply_bit(mantissa, drop, 4 * digit + k) }
+    for k in 0..4 { wide = apply_bit(wide, drop, 4 * digit + k) }
   }
 
-  shift_into_range(mantissa, drop)
+  shift_into_range(u32(wide >> 32), drop)
 }
 
 inline fn drop_of(exponent: Int) -> Drop {
@@ -107,16 +104,19 @@ inline fn drop_of(exponent: Int) -> Drop {
 }
 
 // Multiplies the mantissa by factor k, if that bit of the drop's fraction is set.
-inline fn apply_bit(mantissa: Mantissa, drop: u64, k: Int) -> Mantissa {
+//
+// The mantissa stays in the top half of the last product, and the drop is just as wide, so that
+// vector code doesn't repack them at each step.
+inline fn apply_bit(wide: u64, drop: Drop, k: Int) -> u64 {
   require 0 <= k < fraction_bits
 
-  product = (u64(u32(mantissa)) * u64(factors[k]) + (1 << 31)) >> 32
-  if (drop & (u64(1) << (fraction_bits - 1 - k))) != 0 { product } else { mantissa }
+  next = (wide >> 32) * u64(factors[k]) + (1 << 31)
+  if (drop & (u64(1) << (fraction_bits - 1 - k))) != 0 { next } else { wide }
 }
 
 // Halves 2^32 times the mantissa once for each whole unit of the drop, and rounds to the nearest.
-inline fn shift_into_range(mantissa: Mantissa, drop: Drop) -> u32 {
-  halves = (mantissa << 2) >> Int(drop >> fraction_bits)
+inline fn shift_into_range(mantissa: u32, drop: Drop) -> u32 {
+  halves = (u64(mantissa) << 2) >> Int(drop >> fraction_bits)
   u32(min((halves + 1) >> 1, u64(u32.max_value())))
 }
 
@@ -145,15 +145,15 @@ pub inline fn log2_row(numbers: [u32; lanes]) -> [u32; lanes] {
 pub inline fn exp2_row(exponents: [Int; lanes]) -> [u32; lanes] {
   tested claim every lane in 0..lanes { result[lane] == power(exponents[lane]) }
 
-  var drops: [Drop; lanes] = [0; lanes], mantissas: [Mantissa; lanes] = [mantissa_one; lanes]
+  var drops: [Drop; lanes] = [0; lanes], wides = [u64(mantissa_one) << 32; lanes]
   for lane in 0..lanes { drops[lane] = drop_of(exponents[lane]) }
   for k in 0..fraction_bits {
-    for lane in 0..lanes { mantissas[lane] = apply_bit(mantissas[lane], drops[lane], k) }
+    for lane in 0..lanes { wides[lane] = apply_bit(wides[lane], drops[lane], k) }
   }
 
   var powers = [u32(0); lanes]
   for lane in 0..lanes {
-    powers[lane] = shift_into_range(mantissas[lane], drops[lane])
+    powers[lane] = shift_into_range(u32(wides[lane] >> 32), drops[lane])
   }
 
   powers

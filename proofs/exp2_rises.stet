@@ -18,7 +18,7 @@ spec fn next_product(mantissa: u32, drop: u64, k: Int) -> u32 {
 spec fn product(drop: Drop, k: Int) -> u32 {
   require 0 <= k <= fraction_bits
 
-  if k == 0 { u32(mantissa_one) } else { next_product(product(drop, k - 1), drop, k - 1) }
+  if k == 0 { mantissa_one } else { next_product(product(drop, k - 1), drop, k - 1) }
 }
 
 pub spec fn power(exponent: Int) -> u32 {

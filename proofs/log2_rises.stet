@@ -5,6 +5,8 @@
 
 part of base2
 
+type Mantissa = u64 where it < 1 << 32
+
 // It's opaque so that a proof about a loop doesn't reason about the multiplication.
 spec fn next_state(mantissa: Mantissa, exponent: u64) -> (Mantissa, u64) {
   opaque

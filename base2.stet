@@ -21,9 +21,11 @@ pub inline fn log2(n: u32) -> u32 {
 
   simd512.enable()
   var (mantissa, found) = normalize(n)
-  for byte in 0..fraction_bits / 8 {
+  for _ in 0..fraction_bits / 8 {
+    // Making room for a byte at a time needs only eight masks, which can stay in registers.
+    found = found <<% 8
     for k in 0..8 {
-      (mantissa, found) = extract_bit(mantissa, found, 8 * byte + k)
+      (mantissa, found) = extract_bit(mantissa, found, u64(1) << (39 - k))
     }
   }
 
@@ -33,7 +35,7 @@ pub inline fn log2(n: u32) -> u32 {
 // Splits n into a mantissa from 1 up to 2, and the whole part of its logarithm.
 //
 // The mantissa is kept as wide as its square, so that vector code doesn't repack it at each step.
-// The bits that have been found are kept in the top half of a u64, where `square` reports them.
+// The bits that have been found are kept in the top half of a u64, where `extract_bit` sets them.
 inline fn normalize(n: u32) -> (u64, u64) {
   require n > 0
 
@@ -41,34 +43,23 @@ inline fn normalize(n: u32) -> (u64, u64) {
   (u64(n << zeros), u64(31 - zeros) << 32)
 }
 
-// Squaring a mantissa doubles its logarithm, so the next fraction bit is 1 if the square reaches 2.
-// This adds it to those that have been found, as bit k from the top. Room is made for a byte at a
-// time, so most bits need no shift, and their eight masks can stay in registers.
-inline fn extract_bit(mantissa: u64, found: u64, k: Int) -> (u64, u64) {
-  require 0 <= k < fraction_bits
-  proved require mantissa < 1 << 32
-
-  (squared, reached_two) = square(mantissa)
-  earlier = if k % 8 == 0 { found <<% 8 } else { found }
-  (squared, earlier | (reached_two & (u64(1) << (39 - k % 8))))
-}
-
 // The lowest mantissa whose square reaches 2.
 const root_two = 0xb504_f334
 
-// Returns the square, halved if it reaches 2, and a mask whose bits 32 to 62 are all set if it did.
-inline fn square(mantissa: u64) -> (u64, u64) {
+// Squaring a mantissa doubles its logarithm, so the next fraction bit is 1 if the square reaches 2.
+// If it does, this halves the square and sets that bit, whose place has to be from 2^32 to 2^62.
+inline fn extract_bit(mantissa: u64, found: u64, place: u64) -> (u64, u64) {
   // So nothing below wraps. With plain operators, each caller's build would have to prove that
   // again, and a guard that it left behind would keep the caller's loop from vectors.
   proved require mantissa < 1 << 32
 
   // Narrowing first lets vector code use a single 32-bit multiplication.
-  product = u64(u32.wrap(mantissa)) * u64(u32.wrap(mantissa))
+  square = u64(u32.wrap(mantissa)) * u64(u32.wrap(mantissa))
 
-  // This begins with 0x7fff_ffff below root_two, and with 0x8000_0000 from there on. So its top six
-  // bits are 31 or 32, which is the shift that's needed, and it's ready before the product is.
+  // The top half of this is 0x7fff_ffff below root_two, and 0x8000_0000 from there on. So it's a
+  // mask for the bit, and its top six bits are the shift, 31 or 32. Neither waits for the square.
   comparison = mantissa +% ((1 << 63) - root_two)
-  (product >> Int(comparison >> 58), ~comparison)
+  (square >> Int(comparison >> 58), found | (~comparison & place))
 }
 
 // Item k is 2^(-1/2^(k + 1)) in Q0.32: the factor for the fraction bit that's k places from the
@@ -131,10 +122,16 @@ pub inline fn log2_row(numbers: [u32; lanes]) -> [u32; lanes] {
 
   var mantissas = [u64(0); lanes], found = [u64(0); lanes]
   for lane in 0..lanes { (mantissas[lane], found[lane]) = normalize(numbers[lane]) }
-  for k in 0..fraction_bits {
+  for lane in 0..lanes { found[lane] = found[lane] <<% fraction_bits }
+
+  // A `for` here would be unrolled, and would then run out of AVX2's registers.
+  var place: u64 = 1 << (31 + fraction_bits)
+  while place >= 1 << 32 {
     for lane in 0..lanes {
-      (mantissas[lane], found[lane]) = extract_bit(mantissas[lane], found[lane], k)
+      (mantissas[lane], found[lane]) = extract_bit(mantissas[lane], found[lane], place)
     }
+
+    place >>= 1
   }
 
   var logarithms = [u32(0); lanes]

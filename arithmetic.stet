@@ -9,12 +9,12 @@ const half_unit = 1 << (gain_fraction_bits - 1)
 
 // Returns the sample times this gain, rounded to the nearest. It saturates at the ends of an i32.
 pub inline fn Gain.apply(self, sample: i32) -> i32 {
-  tested claim result == nearest(Int(sample) * @bits, 1 << 24).clamp(-1 << 31, (1 << 31) - 1)
+  claim result == nearest(Int(sample) * @bits, 1 << 24).clamp(-1 << 31, (1 << 31) - 1)
 
   // No sample changes its sign, as one that wrapped would. Zero gain lets nothing through.
-  tested claim if sample >= 0 { result >= 0 }
-  tested claim if sample <= 0 { result <= 0 }
-  tested claim if @bits == 0 { result == 0 }
+  claim if sample >= 0 { result >= 0 }
+  claim if sample <= 0 { result <= 0 }
+  claim if @bits == 0 { result == 0 }
   claim never allocates
 
   product = rounded_product(sample, @bits)
@@ -31,15 +31,17 @@ pub inline fn Gain.apply(self, sample: i32) -> i32 {
 // Vectors can't multiply a signed number by an unsigned one. So this raises the sample by 2^31,
 // which flips its top bit, and takes the excess off the product.
 inline fn rounded_product(sample: i32, gain: u32) -> Int {
-  tested claim result == Int(sample) * gain + half_unit
+  claim result == Int(sample) * gain + half_unit
 
   raised = u32.wrap(sample) ^ (1 << 31)
+  prove raised == Int(sample) + (1 << 31)
+  prove Int(raised) * gain == Int(sample) * gain + (Int(gain) << 31)
   Int.wrap(u64(raised) * u64(gain)) +% (half_unit - (Int(gain) << 31))
 }
 
 // Returns the gain of two stages in a row, rounded to the nearest. It saturates at max_gain.
 pub fn Gain.times(self, other: Gain) -> Gain {
-  tested claim result.bits == min(nearest(Int(@bits) * other.bits, 1 << 24), (1 << 32) - 1)
+  claim result.bits == min(nearest(Int(@bits) * other.bits, 1 << 24), (1 << 32) - 1)
 
   // A boost never makes a gain lower, as it would if the product wrapped.
   claim if other.bits >= 1 << 24 { result.bits >= @bits }
@@ -53,7 +55,7 @@ pub type FullScale = u32 where it > 0
 // Returns the gain that takes full scale to this amplitude, rounded to the nearest. A meter shows
 // that gain's level. It saturates at max_gain, and a ratio below 2^-25 rounds to zero.
 pub inline fn Gain.from_ratio(amplitude: u32, full_scale: FullScale) -> Gain {
-  tested claim result.bits == min(nearest(Int(amplitude) * (1 << 24), full_scale), (1 << 32) - 1)
+  claim result.bits == min(nearest(Int(amplitude) * (1 << 24), full_scale), (1 << 32) - 1)
   claim never allocates
 
   // Full scale is usually a power of two, which needs no division and no rounding.

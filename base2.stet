@@ -10,25 +10,33 @@
 
 import cpu/simd512
 
-part proofs/exp2_rises, proofs/log2_rises
+part proofs/exp2_rises, proofs/log2_bits, proofs/log2_rises
 
 pub const fraction_bits = 24
 
 // Returns log2(n), rounded down. The truncated squares can cost one more unit in the last place.
 pub inline fn log2(n: u32) -> u32 {
   require n > 0
-  tested claim result == logarithm(n)
+  claim result == logarithm(n)
 
   simd512.enable()
+  proof makes_room(n, 0, 0)
   var (mantissa, found) = normalize(n)
-  for _ in 0..fraction_bits / 8 {
+  for byte in 0..fraction_bits / 8 {
+    invariant (mantissa, found) == held(n, 8 * byte, 32)
+
     // Making room for a byte at a time needs only eight masks, which can stay in registers.
+    proof makes_room(n, 8 * byte, 8)
     found = found <<% 8
     for k in 0..8 {
+      invariant (mantissa, found) == held(n, 8 * byte + k, 40 - k)
+
+      proof extracts_the_next_bit(n, 8 * byte + k, 39 - k)
       (mantissa, found) = extract_bit(mantissa, found, u64(1) << (39 - k))
     }
   }
 
+  proof ends_at_the_logarithm(n)
   u32(found >> 32)
 }
 
@@ -47,11 +55,13 @@ inline fn normalize(n: u32) -> (u64, u64) {
 const root_two = 0xb504_f334
 
 // Squaring a mantissa doubles its logarithm, so the next fraction bit is 1 if the square reaches 2.
-// If it does, this halves the square and sets that bit, whose place has to be from 2^32 to 2^62.
+// If it does, this halves the square and sets that bit at the given place.
 inline fn extract_bit(mantissa: u64, found: u64, place: u64) -> (u64, u64) {
   // So nothing below wraps. With plain operators, each caller's build would have to prove that
   // again, and a guard that it left behind would keep the caller's loop from vectors.
   proved require mantissa < 1 << 32
+  proved require place & 0x7fff_ffff_0000_0000 == place
+  claim result == stepped(mantissa, found, place)
 
   // Narrowing first lets vector code use a single 32-bit multiplication.
   square = u64(u32.wrap(mantissa)) * u64(u32.wrap(mantissa))
@@ -59,6 +69,9 @@ inline fn extract_bit(mantissa: u64, found: u64, place: u64) -> (u64, u64) {
   // The top half of this is 0x7fff_ffff below root_two, and 0x8000_0000 from there on. So it's a
   // mask for the bit, and its top six bits are the shift, 31 or 32. Neither waits for the square.
   comparison = mantissa +% ((1 << 63) - root_two)
+  proof compares_with_root_two(mantissa, place)
+  prove square == mantissa * mantissa
+  prove (square < 1 << 63) == (mantissa < root_two)
   (square >> Int(comparison >> 58), found | (~comparison & place))
 }
 
@@ -78,13 +91,19 @@ type Drop = u64 where it <= 34 << fraction_bits
 
 // Returns 2^exponent, rounded to a whole number. It saturates at the largest u32.
 pub inline fn exp2(exponent: Int) -> u32 {
-  tested claim result == power(exponent)
+  claim result == power(exponent)
 
   simd512.enable()
   drop = drop_of(exponent)
   var wide = u64(mantissa_one) << 32
   for digit in 0..fraction_bits / 4 {
-    for k in 0..4 { wide = apply_bit(wide, drop, 4 * digit + k) }
+    invariant wide >> 32 == product(drop, 4 * digit)
+
+    for k in 0..4 {
+      invariant wide >> 32 == product(drop, 4 * digit + k)
+
+      wide = apply_bit(wide, drop, 4 * digit + k)
+    }
   }
 
   shift_into_range(u32(wide >> 32), drop)
@@ -100,6 +119,7 @@ inline fn drop_of(exponent: Int) -> Drop {
 // vector code doesn't repack them at each step.
 inline fn apply_bit(wide: u64, drop: Drop, k: Int) -> u64 {
   require 0 <= k < fraction_bits
+  claim result >> 32 == next_product(u32(wide >> 32), drop, k)
 
   next = (wide >> 32) * u64(factors[k]) + (1 << 31)
   if (drop & (u64(1) << (fraction_bits - 1 - k))) != 0 { next } else { wide }
@@ -118,33 +138,56 @@ pub const lanes = 32
 
 pub inline fn log2_row(numbers: [u32; lanes]) -> [u32; lanes] {
   require every lane in 0..lanes { numbers[lane] > 0 }
-  tested claim every lane in 0..lanes { result[lane] == logarithm(numbers[lane]) }
+  claim every lane in 0..lanes { result[lane] == logarithm(numbers[lane]) }
 
   var mantissas = [u64(0); lanes], found = [u64(0); lanes]
-  for lane in 0..lanes { (mantissas[lane], found[lane]) = normalize(numbers[lane]) }
-  for lane in 0..lanes { found[lane] = found[lane] <<% fraction_bits }
+  for lane in 0..lanes {
+    invariant every i in 0..lane { (mantissas[i], found[i]) == held(numbers[i], 0, 56) }
+
+    proof makes_room(numbers[lane], 0, fraction_bits)
+    (mantissa, whole) = normalize(numbers[lane])
+    (mantissas[lane], found[lane]) = (mantissa, whole <<% fraction_bits)
+  }
 
   // A `for` here would be unrolled, and would then run out of AVX2's registers.
   var place: u64 = 1 << (31 + fraction_bits)
+  spec var k = 0
   while place >= 1 << 32 {
+    invariant 0 <= k <= fraction_bits and place == u64(1) << (55 - k)
+    invariant every i in 0..lanes { (mantissas[i], found[i]) == held(numbers[i], k, 56 - k) }
+    decreases place
+
     for lane in 0..lanes {
+      invariant every i in 0..lane { (mantissas[i], found[i]) == held(numbers[i], k + 1, 55 - k) }
+      invariant every i in lane..lanes { (mantissas[i], found[i]) == held(numbers[i], k, 56 - k) }
+
+      proof extracts_the_next_bit(numbers[lane], k, 55 - k)
       (mantissas[lane], found[lane]) = extract_bit(mantissas[lane], found[lane], place)
     }
 
     place >>= 1
+    spec k += 1
   }
 
   var logarithms = [u32(0); lanes]
-  for lane in 0..lanes { logarithms[lane] = u32(found[lane] >> 32) }
+  for lane in 0..lanes {
+    invariant every i in 0..lane { logarithms[i] == logarithm(numbers[i]) }
+
+    proof ends_at_the_logarithm(numbers[lane])
+    logarithms[lane] = u32(found[lane] >> 32)
+  }
+
   logarithms
 }
 
 pub inline fn exp2_row(exponents: [Int; lanes]) -> [u32; lanes] {
-  tested claim every lane in 0..lanes { result[lane] == power(exponents[lane]) }
+  claim every lane in 0..lanes { result[lane] == power(exponents[lane]) }
 
   var drops: [Drop; lanes] = [0; lanes], wides = [u64(mantissa_one) << 32; lanes]
   for lane in 0..lanes { drops[lane] = drop_of(exponents[lane]) }
   for k in 0..fraction_bits {
+    invariant every i in 0..lanes { wides[i] >> 32 == product(drops[i], k) }
+
     for lane in 0..lanes { wides[lane] = apply_bit(wides[lane], drops[lane], k) }
   }
 

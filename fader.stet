@@ -36,7 +36,7 @@ pub fn Fader.level(self) -> Decibels {
 }
 
 pub fn Fader.gain(self) -> Gain {
-  tested claim result == @level().to_gain()
+  claim result == @level().to_gain()
   claim never allocates
 
   step_gains.gains[@step]
@@ -44,7 +44,7 @@ pub fn Fader.gain(self) -> Gain {
 
 // The build converts each step's level in advance. The answers take 4 KB.
 type StepGains { gains: [Gain; top_step + 1] }
-  where every step in 0..=top_step { gains[step] == Fader { step }.level().to_gain() }
+  claim every step in 0..=top_step { @gains[step] == Fader { step }.level().to_gain() }
 
 const step_gains: StepGains = convert_steps()
 

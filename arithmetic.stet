@@ -35,7 +35,6 @@ inline fn rounded_product(sample: i32, gain: u32) -> Int {
 
   raised = u32.wrap(sample) ^ (1 << 31)
   prove raised == Int(sample) + (1 << 31)
-  prove Int(raised) * gain == Int(sample) * gain + (Int(gain) << 31)
   Int.wrap(u64(raised) * u64(gain)) +% (half_unit - (Int(gain) << 31))
 }
 

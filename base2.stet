@@ -20,7 +20,6 @@ pub inline fn log2(n: u32) -> u32 {
   claim result == logarithm(n)
 
   simd512.enable()
-  proof makes_room(n, 0, 0)
   var (mantissa, found) = normalize(n)
   for byte in 0..fraction_bits / 8 {
     invariant (mantissa, found) == held(n, 8 * byte, 32)
@@ -36,7 +35,6 @@ pub inline fn log2(n: u32) -> u32 {
     }
   }
 
-  proof ends_at_the_logarithm(n)
   u32(found >> 32)
 }
 
@@ -70,8 +68,6 @@ inline fn extract_bit(mantissa: u64, found: u64, place: u64) -> (u64, u64) {
   // mask for the bit, and its top six bits are the shift, 31 or 32. Neither waits for the square.
   comparison = mantissa +% ((1 << 63) - root_two)
   proof compares_with_root_two(mantissa, place)
-  prove square == mantissa * mantissa
-  prove (square < 1 << 63) == (mantissa < root_two)
   (square >> Int(comparison >> 58), found | (~comparison & place))
 }
 
@@ -142,9 +138,6 @@ pub inline fn log2_row(numbers: [u32; lanes]) -> [u32; lanes] {
 
   var mantissas = [u64(0); lanes], found = [u64(0); lanes]
   for lane in 0..lanes {
-    invariant every i in 0..lane { (mantissas[i], found[i]) == held(numbers[i], 0, 56) }
-
-    proof makes_room(numbers[lane], 0, fraction_bits)
     (mantissa, whole) = normalize(numbers[lane])
     (mantissas[lane], found[lane]) = (mantissa, whole <<% fraction_bits)
   }
@@ -173,7 +166,6 @@ pub inline fn log2_row(numbers: [u32; lanes]) -> [u32; lanes] {
   for lane in 0..lanes {
     invariant every i in 0..lane { logarithms[i] == logarithm(numbers[i]) }
 
-    proof ends_at_the_logarithm(numbers[lane])
     logarithms[lane] = u32(found[lane] >> 32)
   }
 

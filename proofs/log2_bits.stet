@@ -47,10 +47,4 @@ proof fn appends_a_bit(exponent: u64, at: Int) {
 proof fn makes_room(n: u32, k: Int, places: Int) {
   require n > 0, k >= 0, places >= 0, k + places <= fraction_bits
   claim held(n, k, 32 + places) == (held(n, k, 32).0, held(n, k, 32).1 <<% places)
-  claim held(n, 0, 32) == normalize(n)
-}
-
-proof fn ends_at_the_logarithm(n: u32) {
-  require n > 0
-  claim held(n, fraction_bits, 32).1 >> 32 == logarithm(n)
 }

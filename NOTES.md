@@ -1,7 +1,7 @@
 # Notes
 
 ## Open questions
-None. SPEC.md leaves the formats and the fader to the builder.
+- **May a table stand in for some of the squarings or multiplications?** SPEC.md names both methods, so the answer has been taken to be no: the logarithm finds its bits one at a time by squaring, and the exponential multiplies once for each set bit. Those steps are over four fifths of the time of load/main.stet. Only the fader's gains are worked out in advance, by that same exponential.
 
 ## Rules that must always hold
 1. **The numbers are right.** Every conversion is within the error that README.md states of a slower and more precise calculation.

@@ -48,20 +48,26 @@ Ten million conversions on one core of a Xeon with AVX-512, from bench/main.stet
 
 | | In a plain loop | As a slice |
 |-|-:|-:|
-| Gains to decibels | 0.33 s | 0.05 s |
-| Decibels to gains | 0.12 s | 0.04 s |
+| Gains to decibels | 0.05 s | 0.04 s |
+| Decibels to gains | 0.04 s | 0.035 s |
+
+load/main.stet plays ten minutes of a 64-channel desk in about 5 s, or 9 s without AVX-512. The package's only table is the fader's gains, which take 4 KB.
+
+A plain loop is that fast because the conversions have no branches, so the compiler turns the loop into vector code. Silence therefore takes as long as any other value. A conversion by itself takes 30 to 50 ns, so if your loop converts through a helper of your own, mark the helper `inline`.
 
 ## What's proved
 - Every fader step, converted to a gain and back, rounds to the same step. This rests on the build, which tries each step.
 - Raising a fader never lowers its gain. Nor does raising any level, and a higher gain never reads as a lower level.
 - Zero gain, and no other, converts to silence. Silence converts to zero gain, which turns every sample into 0.
 - Every level above that of a gain of 256 converts to `max_gain`. `apply`, `times`, `from_ratio` and `plus` give the nearest answer that fits, so they never wrap. `plus` keeps silence silent.
+- A fader's gain is exactly what converting its level gives.
 - Converting a slice gives exactly what converting its items does.
 - No call panics, given slices of the same size, a step that's in range and a full scale above zero.
 - The conversions, those four sums, the fader's calls and the demo's `mix` allocate nothing.
 
 ## What's only tested
 - The two error bounds. test/sweep.sh checks all 2^32 gains and all 2^32 levels against double-precision floating point.
+- That every one of those answers is the same as that of the plain version in sweep/plain.stet.
 - That each fader step has the level that it's marked with, that off is zero gain and 0 dB is unity, and that each step has more gain than the one below. Every step is tried.
 - Where `Fader.nearest` puts a level between steps, decimal numbers and printing.
 - The speed, and what the demo's desk plays and shows.

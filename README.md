@@ -51,7 +51,7 @@ Ten million conversions on one core of a Xeon with AVX-512, from bench/main.stet
 | Gains to decibels | 0.05 s | 0.04 s |
 | Decibels to gains | 0.04 s | 0.035 s |
 
-load/main.stet plays ten minutes of a 64-channel desk in about 5 s, or 9 s without AVX-512. The package's only table is the fader's gains, which take 4 KB.
+load/main.stet plays ten minutes of a 64-channel desk in about 5 s, or 9 s without AVX-512. The fader's gains are worked out by the build, and take 4 KB.
 
 A plain loop is that fast because the conversions have no branches, so the compiler turns the loop into vector code. Silence therefore takes as long as any other value. A conversion by itself takes 30 to 50 ns, so if your loop converts through a helper of your own, mark the helper `inline`.
 

@@ -90,6 +90,7 @@ const unity_exponent = gain_fraction_bits << base2.fraction_bits
 
 // Returns the level of a gain whose bits have this base-2 logarithm.
 inline fn level_of(exponent: u32) -> Decibels {
+  // Subtracting last keeps both factors unsigned, so vector code needs just one multiplication.
   scaled = Int(exponent) * decibels_per_doubling - unity_exponent * decibels_per_doubling
   Decibels { bits: i32(shift_rounded(scaled, base2.fraction_bits + 28 - level_fraction_bits)) }
 }

@@ -58,11 +58,22 @@ const number_one = 10_000
 
 // Returns the nearest level, as in `Decibels(-6.5)`. Beyond 32,768 dB either way, it saturates.
 pub fn Decibels.new(number: Number) -> Decibels {
+  claim result.bits == nearest(number.units * (1 << 16), 10_000).clamp(-1 << 31, (1 << 31) - 1)
+
+  // A cut never becomes a boost, as it could if it wrapped, and nothing in range is muted.
+  claim (result.bits < 0) == (number < 0)
+  claim (result == silence) == (number <= -32_768)
+  claim never allocates
+
   saturated_level(rounded_ratio(i128(number.units) << level_fraction_bits, number_one))
 }
 
-// Returns this level to four places, or none if it's silence.
+// Returns this level to four places, or none if it's silence. A tie rounds up.
 pub fn Decibels.number(self) -> Number? {
+  claim (result is none) == (self == silence)
+  claim if result is some(number) { number.units == nearest(Int(@bits) * 10_000, 1 << 16) }
+  claim never allocates
+
   if self == silence { return none }
   Number.units(shift_rounded(Int(@bits) * number_one, level_fraction_bits))
 }

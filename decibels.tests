@@ -77,6 +77,23 @@ test "a written number reads back the same" (units: i32) {
   expect Decibels(number).number() == number
 }
 
+fn number_of(bits: i32) -> Number? { Decibels { bits }.number() }
+
+// 2,048 units are exactly 0.03125 dB and 6,144 are 0.09375 dB, so both are ties.
+test number_of {
+  2047  => 0.0312
+  2048  => 0.0313
+  6144  => 0.0938
+  -2048 => -0.0312
+  -2049 => -0.0313
+  -6144 => -0.0937
+}
+
+test "the levels at the ends of the range have numbers" {
+  expect number_of(i32.max_value()) == 32_768
+  expect number_of(i32.min_value() + 1) == -32_768
+}
+
 test "a written number that doesn't fit saturates" {
   expect Decibels(each(32_768, Number.units(Int.max_value()))).bits == i32.max_value()
   expect Decibels(each(-32_768, Number.units(Int.min_value()))) == silence

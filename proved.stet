@@ -1,7 +1,7 @@
 // Laws that relate several calls.
 
 import ./base2
-import ./decibels { Decibels, Fader, Gain, Step, top_step }
+import ./decibels { Decibels, Fader, Gain, Number, Step, top_step }
 
 // A fader has few enough steps to try them all. The build does that as it makes `tried`, since it
 // tests this `where` then, and it stops if any step fails.
@@ -40,4 +40,10 @@ pub proof fn level_rises_with_gain(low: Gain, high: Gain) {
   claim low.to_decibels().bits <= high.to_decibels().bits
 
   if low.bits > 0 { base2.logarithm_rises(low.bits, high.bits) }
+}
+
+// A number that's in range reads back just as it was written.
+pub proof fn a_number_survives_the_round_trip(number: Number) {
+  require -32_768 < number < 32_768
+  claim Decibels(number).number() == number
 }

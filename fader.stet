@@ -2,6 +2,8 @@
 //
 // The range stops at -96 dB because gains get coarse. There a gain is 266 units, and its rounding
 // moves its level by at most 0.017 dB, which is well inside half a step.
+//
+// The claims spell out the marks, so that they don't share a mistaken constant with the code.
 
 part of decibels
 
@@ -20,6 +22,12 @@ pub Fader is Ordered
 // Returns the step nearest to a level, or the higher one in a tie. A level above the top gives the
 // top, and one that's more than half a step below -96 dB gives off.
 pub fn Fader.nearest(level: Decibels) -> Fader {
+  claim result.step == (961 + nearest(Int(level.bits) * 10, 1 << 16)).clamp(0, 1081)
+
+  // It's never set more than half a step (3,276.8 units) louder than was asked, so silence is off.
+  // Nor is it set that much quieter, if the level is one that it can reach.
+  claim result.level().bits <= level.bits + 3277
+  claim if -96 << 16 <= level.bits <= 12 << 16 { result.level().bits >= level.bits - 3277 }
   claim never allocates
 
   steps = shift_rounded(Int(level.bits) * steps_per_decibel, level_fraction_bits)
@@ -28,6 +36,8 @@ pub fn Fader.nearest(level: Decibels) -> Fader {
 
 // Returns the level that's marked at this step, which for off is silence.
 pub fn Fader.level(self) -> Decibels {
+  claim (result == silence) == (@step == 0)
+  claim if @step > 0 { result.bits == nearest((@step - 961) * (1 << 16), 10) }
   claim never allocates
 
   if @step == 0 { return silence }

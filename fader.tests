@@ -47,6 +47,18 @@ test nearest_mark {
   40_000  => "+12.00 dB"
 }
 
+fn nearest_step(bits: i32) -> Int { Fader.nearest(Decibels { bits }).step }
+
+// 16,384 units are exactly 0.25 dB, which is a tie. The fader goes off at -6,294,732.8 units.
+test nearest_step {
+  16_383     => 963
+  16_384     => 964
+  -16_384    => 959
+  -16_385    => 958
+  -6_294_732 => 1
+  -6_294_733 => 0
+}
+
 test "a fader stops at its ends" (fader: Fader) {
   expect fader.moved(Int.max_value()).step == top_step
   expect fader.moved(Int.min_value()).step == 0

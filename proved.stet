@@ -34,6 +34,24 @@ pub proof fn raising_a_fader_never_lowers_its_gain(fader: Fader, steps: Int) {
   gain_rises_with_level(fader.level(), fader.moved(steps).level())
 }
 
+// Each step has more gain than those below it, so no part of a fader's travel is dead.
+pub proof fn a_higher_step_has_more_gain(low: Fader, high: Fader) {
+  require low.step < high.step
+  claim low.gain().bits < high.gain().bits
+
+  // If two steps had the same gain, they couldn't both come back from it.
+  gain_rises_with_level(low.level(), high.level())
+  a_step_survives_the_round_trip(low)
+  a_step_survives_the_round_trip(high)
+}
+
+// A fader has zero gain when it's off, and only then.
+pub proof fn only_off_has_zero_gain(fader: Fader) {
+  claim (fader.gain().bits == 0) == (fader.step == 0)
+
+  a_step_survives_the_round_trip(fader)
+}
+
 // A higher gain never reads as a lower level.
 pub proof fn level_rises_with_gain(low: Gain, high: Gain) {
   require low.bits <= high.bits

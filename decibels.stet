@@ -79,6 +79,7 @@ pub fn Decibels.number(self) -> Number? {
 }
 
 // A level prints to two places, as "-6.02 dB" or "+3.00 dB", and silence as "-inf dB".
+// A tie rounds away from zero, so a cut and a boost of the same size print the same digits.
 pub Decibels is Shown {
   fn text(self) -> Text {
     if self == silence { return "-inf dB" }

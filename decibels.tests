@@ -109,6 +109,35 @@ test "a level prints to two places" {
   expect "{silence}" == "-inf dB"
 }
 
+fn printed(bits: i32) -> Text { "{Decibels { bits }}" }
+
+// 8,192 units are exactly 0.125 dB and 24,576 are 0.375 dB, so both are ties.
+test printed {
+  8191           => "+0.12 dB"
+  8192           => "+0.13 dB"
+  24_576         => "+0.38 dB"
+  -8191          => "-0.12 dB"
+  -8192          => "-0.13 dB"
+  -24_576        => "-0.38 dB"
+  327            => "0.00 dB"
+  328            => "+0.01 dB"
+  -327           => "0.00 dB"
+  -328           => "-0.01 dB"
+  2_147_483_647  => "+32768.00 dB"
+  -2_147_483_647 => "-32768.00 dB"
+}
+
+type Hundredths = Decimal(2)
+
+test "a level of any size prints as std's decimals round and print it" (any: i32) {
+  for shift in 0..32 {
+    bits = any >> shift
+    if bits == silence.bits { continue }
+    rounded = Hundredths.from_ratio(bits, 65_536, :half_up) else panic("any level fits")
+    expect printed(bits) == if rounded > 0 { "+{rounded} dB" } else { "{rounded} dB" }
+  }
+}
+
 const half = Gain { bits: 1 << 23 }
 
 test "a gain scales a sample, and rounds to the nearest" {

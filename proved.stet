@@ -1,7 +1,7 @@
 // Laws that relate several calls.
 
 import ./base2
-import ./decibels { Decibels, Fader, Gain, Number, Step, top_step }
+import ./decibels { Decibels, Fader, FullScale, Gain, Number, Step, top_step }
 
 // A fader has few enough steps to try them all. The build does that as it makes `tried`, since it
 // tests this `where` then, and it stops if any step fails.
@@ -58,6 +58,18 @@ pub proof fn level_rises_with_gain(low: Gain, high: Gain) {
   claim low.to_decibels().bits <= high.to_decibels().bits
 
   if low.bits > 0 { base2.logarithm_rises(low.bits, high.bits) }
+}
+
+// A louder peak never reads lower on a meter, whatever its full scale is.
+pub proof fn a_louder_peak_never_reads_lower(low: u32, high: u32, full_scale: FullScale) {
+  require low <= high
+
+  spec quiet = Gain.from_ratio(low, full_scale)
+  spec loud = Gain.from_ratio(high, full_scale)
+
+  claim quiet.to_decibels().bits <= loud.to_decibels().bits
+
+  level_rises_with_gain(quiet, loud)
 }
 
 // A number that's in range reads back just as it was written.

@@ -83,7 +83,7 @@ const factors: [u32; fraction_bits] = [
 const mantissa_one: u32 = 1 << 31
 
 // How far an exponent is below 32, which is the first that a u32 can't hold. By 34, the power is 0.
-type Drop = u64 where it <= 34 << fraction_bits
+pub type Drop = u64 where it <= 34 << fraction_bits
 
 // Returns 2^exponent, rounded to a whole number. It saturates at the largest u32.
 pub inline fn exp2(exponent: Int) -> u32 {
@@ -105,7 +105,7 @@ pub inline fn exp2(exponent: Int) -> u32 {
   shift_into_range(u32(wide >> 32), drop)
 }
 
-inline fn drop_of(exponent: Int) -> Drop {
+pub inline fn drop_of(exponent: Int) -> Drop {
   u64((32 << fraction_bits) - exponent.clamp(-2 << fraction_bits, 32 << fraction_bits))
 }
 

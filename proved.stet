@@ -2,6 +2,22 @@
 
 import ./base2
 import ./decibels { Decibels, Fader, FullScale, Gain, Number, Step, top_step }
+import ./proofs/same_as_plain
+import ./sweep/plain
+
+// However the package is tuned, every gain has the level that the plain version gives it.
+pub proof fn levels_are_the_plain_versions(gain: Gain) {
+  claim gain.to_decibels().bits == plain.level_of(gain.bits)
+
+  if gain.bits > 0 { same_as_plain.logarithms_agree(gain.bits) }
+}
+
+// And every level has the gain that the plain version gives it.
+pub proof fn gains_are_the_plain_versions(level: Decibels) {
+  claim level.to_gain().bits == plain.gain_of(level.bits)
+
+  same_as_plain.powers_agree(decibels.exponent_of(level))
+}
 
 // A fader has few enough steps to try them all. The build does that as it makes `tried`, since it
 // tests this `where` then, and it stops if any step fails.

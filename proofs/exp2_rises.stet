@@ -15,7 +15,7 @@ spec fn next_product(mantissa: u32, drop: u64, k: Int) -> u32 {
 }
 
 // The mantissa once the first k fraction bits have been applied.
-spec fn product(drop: Drop, k: Int) -> u32 {
+pub spec fn product(drop: Drop, k: Int) -> u32 {
   require 0 <= k <= fraction_bits
 
   if k == 0 { mantissa_one } else { next_product(product(drop, k - 1), drop, k - 1) }

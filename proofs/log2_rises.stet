@@ -5,7 +5,7 @@
 
 part of base2
 
-type Mantissa = u64 where it < 1 << 32
+pub type Mantissa = u64 where it < 1 << 32
 
 // It's opaque so that a proof about a loop doesn't reason about the multiplication.
 spec fn next_state(mantissa: Mantissa, exponent: u64) -> (Mantissa, u64) {
@@ -19,7 +19,7 @@ spec fn next_state(mantissa: Mantissa, exponent: u64) -> (Mantissa, u64) {
 }
 
 // The mantissa and the exponent once k fraction bits have been extracted.
-spec fn extracted(n: u32, k: Int) -> (Mantissa, u64) {
+pub spec fn extracted(n: u32, k: Int) -> (Mantissa, u64) {
   require n > 0, 0 <= k <= fraction_bits
   claim result.1 < 32 << k
 

@@ -1,19 +1,32 @@
 // Both conversions in their plainest form. The package has to give exactly these answers, however
 // it's tuned, so this shares nothing with it. Gains and levels are given as their bits.
+//
+// proved.stet proves that the two agree. That would leave out any input on which this one panicked,
+// so it claims that there's none.
 
 pub fn level_of(gain: u32) -> i32 {
+  claim never panics
+
   if gain == 0 { return i32.min_value() }
   i32(shift_rounded((log2(gain) - (24 << 24)) * 1_616_142_483, 36))
 }
 
 pub fn gain_of(level: i32) -> u32 {
+  claim never panics
+
   exp2((24 << 24) + shift_rounded(Int(level) * 1_426_757_253, 25))
 }
 
 pub fn log2(n: u32) -> Int {
+  require n > 0
+  claim 0 <= result < 32 << 24
+  claim never panics
+
   zeros = n.leading_zeros()
   var mantissa = u64(n << zeros), exponent = 31 - zeros
-  for _ in 0..24 {
+  for k in 0..24 {
+    invariant mantissa < 1 << 32 and 0 <= exponent < 32 << k
+
     square = mantissa * mantissa
     bit = Int(square >> 63)
     mantissa = (square >> 31) >> bit

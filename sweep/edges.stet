@@ -1,0 +1,111 @@
+// Runs the built loops on blocks that mix extreme values with ordinary ones.
+//
+// The sweep's blocks are all long, and their neighbors are almost equal. So it would miss a lane
+// that took its neighbor's answer, or a fault in the code for the last few items of a loop.
+
+import decibels { Decibels, Gain }
+import random
+import ./loops
+import ./plain
+
+// Sizes run from empty to past three whole rows, so every lane and every size of tail is used.
+const largest_block = 100
+const rounds = 500
+
+data Wrong { call: Text, input: Text, index: Int, size: Int }
+
+fn main() {
+  var rng = random.new(1)
+  for _ in 0..rounds {
+    for size in 0..=largest_block {
+      check_gains(List.filled_by(size, _ => Gain { bits: any_bits(edit rng) }))
+      check_levels(List.filled_by(size, _ => any_level(edit rng)))
+      check_peaks(List.filled_by(size, _ => any_bits(edit rng)), max(any_bits(edit rng), 1))
+      gain = Gain { bits: any_bits(edit rng) }
+      check_samples(gain, List.filled_by(size, _ => any_signed(edit rng)))
+    }
+  }
+
+  Console.print("every block has the right answers")
+}
+
+// Half of these are within 2 of a power of two, which takes in both ends of a u32 and of an i32.
+fn any_bits(edit rng: random.Rng) -> u32 {
+  if rng.below(2) == 0 { return u32(rng.below(1 << 32) >> rng.below(32)) }
+  u32.wrap((1 << rng.below(33)) + rng.below(5) - 2)
+}
+
+fn any_signed(edit rng: random.Rng) -> i32 {
+  bits = Int(any_bits(edit rng))
+  i32.wrap(if rng.below(2) == 0 { bits } else { -bits })
+}
+
+// The levels of a gain of 256, which saturates, of half a unit, below which it rounds to zero, and
+// of a quarter of a unit, where the exponential clamps its input.
+const turning_levels = [3_156_528, -9_864_151, -10_258_717]
+
+fn any_level(edit rng: random.Rng) -> Decibels {
+  if rng.below(4) > 0 { return Decibels { bits: any_signed(edit rng) } }
+  Decibels { bits: i32(turning_levels[rng.below(turning_levels.size)] + rng.below(5) - 2) }
+}
+
+// Each call gets new room, so that one that skipped an item couldn't pass on another's answer.
+fn room_for_levels(size: Size) -> List<Decibels> { List.filled(size, Decibels(999)) }
+fn room_for_gains(size: Size) -> List<Gain> { List.filled(size, Gain { bits: 999 }) }
+
+fn check_gains(gains: [Gain]) {
+  right = gains.map(gain => Decibels { bits: plain.level_of(gain.bits) })
+  var looped = room_for_levels(gains.size), sliced = room_for_levels(gains.size)
+  loops.each_to_decibels(gains, edit looped)
+  decibels.gains_to_decibels(gains, edit sliced)
+  compare("to_decibels", looped, right, i => "{gains[i].bits}")
+  compare("gains_to_decibels", sliced, right, i => "{gains[i].bits}")
+}
+
+fn check_levels(levels: [Decibels]) {
+  right = levels.map(level => Gain { bits: plain.gain_of(level.bits) })
+  var looped = room_for_gains(levels.size), sliced = room_for_gains(levels.size)
+  loops.each_to_gain(levels, edit looped)
+  decibels.decibels_to_gains(levels, edit sliced)
+  compare("to_gain", looped, right, i => "{levels[i].bits}")
+  compare("decibels_to_gains", sliced, right, i => "{levels[i].bits}")
+}
+
+fn check_peaks(peaks: [u32], full_scale: u32) {
+  var gains = room_for_gains(peaks.size)
+  loops.each_from_ratio(peaks, full_scale, edit gains)
+  right_gains = peaks.map(peak => Gain { bits: ratio(peak, full_scale) })
+  compare("from_ratio", gains, right_gains, i => "{peaks[i]} of {full_scale}")
+
+  var levels = room_for_levels(peaks.size)
+  loops.each_metered(peaks, edit levels)
+  right_levels = peaks.map(peak => Decibels { bits: plain.level_of(ratio(peak, 1 << 23)) })
+  compare("a meter", levels, right_levels, i => "{peaks[i]}")
+}
+
+fn check_samples(gain: Gain, samples: [i32]) {
+  var output = List.filled(samples.size, i32(999))
+  meter = loops.each_applied(gain, samples, edit output)
+  right = samples.map(sample => product(sample, gain.bits))
+  compare("apply", output, right, i => "{samples[i]} times {gain.bits}")
+
+  peak = right.map(sample => sample.abs()).max() else 0
+  compare("a peak", [meter.bits], [plain.level_of(ratio(peak, 1 << 23))], _ => "{peak}")
+}
+
+// These two work their answers out in 128 bits, straight from the formats.
+fn ratio(peak: u32, full_scale: u32) -> u32 {
+  u32(min(((i128(peak) << 25) + i128(full_scale)) / (2 * i128(full_scale)), 0xffff_ffff))
+}
+
+fn product(sample: i32, gain: u32) -> i32 {
+  i32(((i128(sample) * i128(gain) + (1 << 23)) >> 24).clamp(-1 << 31, (1 << 31) - 1))
+}
+
+fn compare<T: Equal>(call: Str, found: [T], right: [T], input_at: fn(Int) -> Text) {
+  for index, answer in right {
+    if found[index] != answer {
+      fail Wrong { call, input: input_at(index), index, size: right.size }
+    }
+  }
+}

@@ -1,0 +1,7 @@
+#!/bin/sh
+# Built loops and slices are right at the ends of each range, in any lane, with and without AVX-512.
+set -e
+stet build sweep/edges.stet -o tmp/edges
+tmp/edges
+stet build sweep/edges.stet --no-avx512 -o tmp/edges
+tmp/edges

@@ -7,6 +7,7 @@
 // Neither direction has a branch, so a caller's plain loop over them becomes vector code, and
 // `simd512.enable` gets that loop a version for AVX-512. It only works if the steps are unrolled,
 // and in such a caller a single loop of 24 isn't. That's why they go in bytes and in digits.
+// test/vectors.sh fails if an edit loses the vector code.
 
 import cpu/simd512
 

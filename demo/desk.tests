@@ -51,3 +51,14 @@ test "a meter falls by 20 dB a second, and ends at silence" {
   for _ in 0..400 { _ = desk.mix(on_first_channel(0)) }
   expect desk.master.meter == silence
 }
+
+test "a meter falls as far as -96 dB before it goes out" {
+  var desk = Desk {}
+  _ = desk.mix(on_first_channel(-full_scale))
+  for _ in 0..480 { _ = desk.mix(on_first_channel(0)) }
+  expect "{desk.master.meter}" == "-96.00 dB"
+
+  // Each fall is a little under 0.2 dB, so it takes one more to pass the floor.
+  for _ in 0..2 { _ = desk.mix(on_first_channel(0)) }
+  expect desk.master.meter == silence
+}

@@ -164,11 +164,7 @@ pub inline fn log2_row(numbers: [u32; lanes]) -> [u32; lanes] {
   }
 
   var logarithms = [u32(0); lanes]
-  for lane in 0..lanes {
-    invariant every i in 0..lane { logarithms[i] == logarithm(numbers[i]) }
-
-    logarithms[lane] = u32(found[lane] >> 32)
-  }
+  for lane in 0..lanes { logarithms[lane] = u32(found[lane] >> 32) }
 
   logarithms
 }

@@ -55,16 +55,18 @@ pub proof fn a_higher_step_has_more_gain(low: Fader, high: Fader) {
   require low.step < high.step
   claim low.gain().bits < high.gain().bits
 
-  // If two steps had the same gain, they couldn't both come back from it.
   gain_rises_with_level(low.level(), high.level())
+
+  // If two steps had the same gain, they couldn't both come back from it.
   a_step_survives_the_round_trip(low)
-  a_step_survives_the_round_trip(high)
+  a_step_survives_the_round_trip(high)  // The prover finds this half by itself.
 }
 
 // A fader has zero gain when it's off, and only then.
 pub proof fn only_off_has_zero_gain(fader: Fader) {
   claim (fader.gain().bits == 0) == (fader.step == 0)
 
+  // Zero gain reads as silence, which comes back as off. So no other step can have it.
   a_step_survives_the_round_trip(fader)
 }
 

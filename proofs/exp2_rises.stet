@@ -93,7 +93,6 @@ pub proof fn power_rises(low: Int, high: Int) {
 
   // Mantissas stay between a half and 1, so a drop with a larger whole part can't come out ahead.
   product_is_in_range(a, fraction_bits)
-  product_is_in_range(b, fraction_bits)
   if top_bits(a, 0) == top_bits(b, 0) { products_keep_order(a, b, fraction_bits) }
   shifts_keep_order(product(a, fraction_bits), a, product(b, fraction_bits), b)
 }

@@ -13,6 +13,7 @@
 
 ## Other rules that a user would notice
 - A tie rounds up, toward plus infinity: half gain turns a sample of 3 into 2, and -3 into -1. Printing is the exception, and rounds a tie away from zero.
+- A tie is judged on the stored level, and not on the number that was written. `Decibels(0.15)` is just under 0.15 dB, so its nearest fader step is +0.1 dB.
 - `Fader.nearest` gives off for a level that's more than half a step below -96 dB, so a fader is never set more than half a step louder than was asked.
 - A written number or a sum of levels at or below -32,768 dB becomes silence.
 - `Gain.from_ratio` rounds a ratio below 2^-25 (-150.51 dB) to zero, so the faintest 32-bit samples meter as silence.

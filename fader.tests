@@ -59,6 +59,11 @@ test nearest_step {
   -6_294_733 => 0
 }
 
+test "a number that's written halfway between steps goes the way that its level was rounded" {
+  expect nearest_mark(0.05) == "+0.10 dB"  // 3,276.8 units become 3,277.
+  expect nearest_mark(0.15) == "+0.10 dB"  // 9,830.4 units become 9,830.
+}
+
 test "a fader stops at its ends" (fader: Fader) {
   expect fader.moved(Int.max_value()).step == top_step
   expect fader.moved(Int.min_value()).step == 0

@@ -57,17 +57,30 @@ A plain loop is that fast because the conversions have no branches, so the compi
 
 ## What's proved
 - Every fader step, converted to a gain and back, rounds to the same step. This rests on the build, which tries each step.
-- Raising a fader never lowers its gain. Nor does raising any level, and a higher gain never reads as a lower level.
+- Each fader step has more gain than those below it, and only off has zero gain.
+- Raising any level never lowers its gain. A higher gain never reads as a lower level, and nor does a louder peak through `from_ratio`.
+- Each fader step has the level nearest to its mark, and its gain is exactly what converting that level gives.
+- `Fader.nearest` gives the nearest step, or the higher one in a tie. It's never more than half a step louder than was asked, nor that much quieter between -96 dB and +12 dB, to the nearest unit. `moved` stops at the ends.
 - Zero gain, and no other, converts to silence. Silence converts to zero gain, which turns every sample into 0.
 - Every level above that of a gain of 256 converts to `max_gain`. `apply`, `times`, `from_ratio` and `plus` give the nearest answer that fits, so they never wrap. `plus` keeps silence silent.
-- A fader's gain is exactly what converting its level gives.
+- `Decibels(number)` gives the nearest level that fits. `number()` gives the nearest number, or the higher one in a tie, for every level but silence. A number strictly between ±32,768 reads back as it was written.
+- Both conversions give exactly the answers of the plain version in sweep/plain.stet. That shows that tuning changed nothing, and not that the answers are accurate.
 - Converting a slice gives exactly what converting its items does.
-- No call panics, given slices of the same size, a step that's in range and a full scale above zero.
-- The conversions, those four sums, the fader's calls and the demo's `mix` allocate nothing.
+- No call of the package panics, given slices of the same size, a step that's in range and a full scale above zero.
+- Apart from printing, no call of the package allocates, and nor does the demo's `mix`. That's checked for native code that's built here, and not again in your program or for JavaScript.
+
+The proofs are about the source. The machine code that a build makes of it is only tested.
+
+## What's checked at run time
+Those three conditions on a call are tested as your program runs, wherever its build can't prove them. Breaking one panics.
 
 ## What's only tested
 - The two error bounds. test/sweep.sh checks all 2^32 gains and all 2^32 levels against double-precision floating point.
-- That every one of those answers is the same as that of the plain version in sweep/plain.stet.
-- That each fader step has the level that it's marked with, that off is zero gain and 0 dB is unity, and that each step has more gain than the one below. Every step is tried.
-- Where `Fader.nearest` puts a level between steps, decimal numbers and printing.
-- The speed, and what the demo's desk plays and shows.
+- That the built vector code gives the right answers.
+  - The sweep converts every input both as a slice and in a caller's plain loop, with the widest vectors that the machine has. slow/sweep-no-avx512.sh does the same without AVX-512, and has to be run by hand.
+  - test/edges.sh mixes extreme and random values in blocks of up to 100, with and without AVX-512. It also covers loops over `apply` and `from_ratio`.
+  - Only the testing machine's own code is run, and so far that has been x86-64 with AVX2 or AVX-512.
+- The speed. test/speed.sh allows ten million conversions 3 s. test/vectors.sh reads the x86-64 machine code of the slice forms and of some typical callers' loops, and fails if one isn't vector code. It wouldn't notice vector code that had become slower.
+- That a fader at 0 dB has unity gain.
+- Printing, including its ties.
+- What the demo's desk plays and shows, and that its bus doesn't overflow.

@@ -5,9 +5,9 @@
 // the rounding of the 24 multiplications.
 //
 // Neither direction has a branch, so a caller's plain loop over them becomes vector code, and
-// `simd512.enable` gets that loop a version for AVX-512. It only works if the steps are unrolled,
-// and in such a caller a single loop of 24 isn't. That's why they go in bytes and in digits.
-// test/vectors.sh fails if an edit loses the vector code.
+// `simd512.enable` gets that loop a version for AVX-512. test/vectors.sh fails if an edit loses
+// the vector code. The steps go in bytes and in digits because, without AVX-512, single loops of 24
+// make load/main.stet about 4% slower.
 
 import cpu/simd512
 

@@ -1,3 +1,5 @@
+import random
+
 fn steady(sample: Sample) -> Block { [sample; block_size] }
 
 fn on_first_channel(sample: Sample) -> [Block; channel_count] {
@@ -61,4 +63,44 @@ test "a meter falls as far as -96 dB before it goes out" {
   // Each fall is a little under 0.2 dB, so it takes one more to pass the floor.
   for _ in 0..2 { _ = desk.mix(on_first_channel(0)) }
   expect desk.master.meter == silence
+}
+
+fn any_strip(edit rng: random.Rng) -> Strip {
+  Strip { fader: Fader { step: rng.below(decibels.top_step + 1) } }
+}
+
+fn noise(edit rng: random.Rng) -> Block {
+  var block = steady(0)
+  for i in 0..block_size { block[i] = i32(rng.below(2 * full_scale) - full_scale) }
+  block
+}
+
+fn peak_level(samples: [i32]) -> Decibels {
+  peak = samples.map(sample => sample.abs()).max() else panic("a block has samples")
+  Gain.from_ratio(peak, full_scale).to_decibels()
+}
+
+test "each sample is mixed in its own place, and each meter finds its own peak" (seed: u32) {
+  var rng = random.new(seed), desk = Desk {}, inputs = on_first_channel(0)
+  desk.master = any_strip(edit rng)
+  for channel in 0..channel_count {
+    desk.channels[channel] = any_strip(edit rng)
+    inputs[channel] = noise(edit rng)
+  }
+
+  faded = List.filled_by(channel_count, channel => {
+    inputs[channel].map(sample => desk.channels[channel].fader.gain().apply(sample))
+  })
+
+  mixed = List.filled_by(block_size, i => {
+    desk.master.fader.gain().apply(i32(faded.sum(samples => Int(samples[i]))))
+  })
+
+  output = desk.mix(inputs)
+  for i, sample in mixed {
+    expect output[i] == sample.clamp(-full_scale, full_scale - 1)
+  }
+
+  for channel, samples in faded { expect desk.channels[channel].meter == peak_level(samples) }
+  expect desk.master.meter == peak_level(mixed)
 }

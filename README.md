@@ -32,7 +32,7 @@ All three compare with `<` and `==`.
 | Call | What it does |
 |-|-|
 | `gain.to_decibels()` | Converts, to **within 0.53 of a unit** (0.000009 dB). Zero gain is silence. |
-| `level.to_gain()` | Converts, to **within half a unit plus 4 parts in 100 million**. It saturates above +48.16 dB, and rounds to zero below -150.51 dB. |
+| `level.to_gain()` | Converts, to **within half a unit plus 4 parts in 100 million**. It saturates above +48.1648 dB, and rounds to zero below -150.515 dB. |
 | `gains_to_decibels(gains, edit levels)`, `decibels_to_gains(levels, edit gains)` | Convert a whole slice, with vector instructions. The two slices have to be the same size. |
 | `Decibels(-6.5)`, `level.number()` | Go from and to a decimal number with four places. Silence has no number. |
 | `gain.apply(sample)` | Scales an i32 sample. |
@@ -62,7 +62,9 @@ A plain loop is that fast because the conversions have no branches, so the compi
 - Each fader step has the level nearest to its mark, and its gain is exactly what converting that level gives.
 - `Fader.nearest` gives the nearest step, or the higher one in a tie. It's never more than half a step louder than was asked, nor that much quieter between -96 dB and +12 dB, to the nearest unit. `moved` stops at the ends.
 - Zero gain, and no other, converts to silence. Silence converts to zero gain, which turns every sample into 0.
-- Every level above that of a gain of 256 converts to `max_gain`. `apply`, `times`, `from_ratio` and `plus` give the nearest answer that fits, so they never wrap. `plus` keeps silence silent.
+- A level converts to zero gain exactly when its true gain is under half a unit.
+- A fader at 0 dB leaves every sample as it is, and a peak at full scale reads exactly 0 dB.
+- Every level above that of a gain of 256 converts to `max_gain`, and no other does. `apply`, `times`, `from_ratio` and `plus` give the nearest answer that fits, so they never wrap. `plus` keeps silence silent.
 - `Decibels(number)` gives the nearest level that fits. `number()` gives the nearest number, or the higher one in a tie, for every level but silence. A number strictly between ±32,768 reads back as it was written.
 - Both conversions give exactly the answers of the plain version in sweep/plain.stet. That shows that tuning changed nothing, and not that the answers are accurate.
 - Converting a slice gives exactly what converting its items does.
@@ -81,6 +83,5 @@ Those three conditions on a call are tested as your program runs, wherever its b
   - test/edges.sh mixes extreme and random values in blocks of up to 100, with and without AVX-512. It also covers loops over `apply` and `from_ratio`.
   - Only the testing machine's own code is run, and so far that has been x86-64 with AVX2 or AVX-512.
 - The speed. test/speed.sh allows ten million conversions 3 s. test/vectors.sh reads the x86-64 machine code of the slice forms and of some typical callers' loops, and fails if one isn't vector code. It wouldn't notice vector code that had become slower.
-- That a fader at 0 dB has unity gain.
 - Printing, including its ties.
 - What the demo's desk plays and shows, and that its bus doesn't overflow.

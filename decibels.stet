@@ -41,7 +41,7 @@ pub inline fn Gain.to_decibels(self) -> Decibels {
 }
 
 // Returns the gain of this level, within half a unit plus 4 parts in 100 million. A level above
-// +48.16 dB saturates at max_gain, and one below -150.51 dB rounds to zero, as silence does.
+// +48.1648 dB saturates at max_gain, and one below -150.515 dB rounds to zero, as silence does.
 pub inline fn Decibels.to_gain(self) -> Gain {
   claim if self == silence { result.bits == 0 }
   claim if @bits > 3_156_528 { result.bits == 0xffff_ffff }  // 20 log10(256) is 3,156,528.3 units.

@@ -95,3 +95,36 @@ pub proof fn a_number_survives_the_round_trip(number: Number) {
   require -32_768 < number < 32_768
   claim Decibels(number).number() == number
 }
+
+// A fader at 0 dB leaves the audio exactly as it is.
+pub proof fn a_fader_at_0_db_changes_nothing(sample: i32) {
+  claim Fader.nearest(Decibels(0)).gain().apply(sample) == sample
+}
+
+// And a peak at full scale reads exactly 0 dB.
+pub proof fn full_scale_reads_0_db(full_scale: FullScale) {
+  claim Gain.from_ratio(full_scale, full_scale).to_decibels().bits == 0
+
+  prove Gain.from_ratio(full_scale, full_scale).bits == 1 << 24
+  prove base2.logarithm(1 << 24) == 24 << 24
+}
+
+// A level is muted only if its gain is under half a unit, which is at -9,864,150.9 units.
+pub proof fn only_the_faintest_levels_have_zero_gain(level: Decibels) {
+  claim (level.to_gain().bits == 0) == (level.bits <= -9_864_151)
+
+  spec last = Decibels { bits: -9_864_151 }
+  spec first = Decibels { bits: -9_864_150 }
+  if level.bits <= last.bits {
+    gain_rises_with_level(level, last)
+  } else {
+    gain_rises_with_level(first, level)
+  }
+}
+
+// A level saturates only if its gain is over 256, which is at 3,156,528.3 units.
+pub proof fn only_the_loudest_levels_saturate(level: Decibels) {
+  claim (level.to_gain().bits == 0xffff_ffff) == (level.bits > 3_156_528)
+
+  if level.bits <= 3_156_528 { gain_rises_with_level(level, Decibels { bits: 3_156_528 }) }
+}

@@ -57,7 +57,7 @@ A plain loop is that fast because the conversions have no branches, so the compi
 
 ## What's proved
 - Every fader step, converted to a gain and back, rounds to the same step. This rests on the build, which tries each step.
-- Each fader step has more gain than those below it, and only off has zero gain.
+- Each fader step has more gain than those below it, and only off has zero gain. None has a gain of 4 or more.
 - Raising any level never lowers its gain. A higher gain never reads as a lower level, and nor does a louder peak through `from_ratio`.
 - Each fader step has the level nearest to its mark, and its gain is exactly what converting that level gives.
 - `Fader.nearest` gives the nearest step, or the higher one in a tie. It's never more than half a step louder than was asked, nor that much quieter between -96 dB and +12 dB, to the nearest unit. `moved` stops at the ends.
@@ -68,7 +68,7 @@ A plain loop is that fast because the conversions have no branches, so the compi
 - `Decibels(number)` gives the nearest level that fits. `number()` gives the nearest number, or the higher one in a tie, for every level but silence. A number strictly between ±32,768 reads back as it was written.
 - Both conversions give exactly the answers of the plain version in sweep/plain.stet. That shows that tuning changed nothing, and not that the answers are accurate.
 - Converting a slice gives exactly what converting its items does.
-- No call of the package panics, given slices of the same size, a step that's in range and a full scale above zero.
+- No call of the package panics, given slices of the same size, a step that's in range and a full scale above zero. Nor does the demo's `mix`, so its bus never overflows.
 - Apart from printing, no call of the package allocates, and nor does the demo's `mix`. That's checked for native code that's built here, and not again in your program or for JavaScript.
 
 The proofs are about the source. The machine code that a build makes of it is only tested.
@@ -84,4 +84,4 @@ Those three conditions on a call are tested as your program runs, wherever its b
   - Only the testing machine's own code is run, and so far that has been x86-64 with AVX2 or AVX-512.
 - The speed. test/speed.sh allows ten million conversions 3 s. test/vectors.sh reads the x86-64 machine code of the slice forms and of some typical callers' loops, and fails if one isn't vector code. It wouldn't notice vector code that had become slower.
 - Printing, including its ties.
-- What the demo's desk plays and shows, and that its bus doesn't overflow.
+- What the demo's desk plays and shows.

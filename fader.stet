@@ -45,10 +45,15 @@ pub fn Fader.level(self) -> Decibels {
   Decibels { bits: i32((scaled + steps_per_decibel / 2).floor_div(steps_per_decibel)) }
 }
 
+// Returns the gain of this step's level.
 pub fn Fader.gain(self) -> Gain {
   claim result == @level().to_gain()
+
+  // It's under 4, so a caller needs just two bits of headroom for a fader.
+  claim result.bits < 4 << 24
   claim never allocates
 
+  proof base2.power_rises(exponent_of(@level()), exponent_of(Decibels { bits: 12 << 16 }))
   step_gains.gains[@step]
 }
 

@@ -18,6 +18,9 @@ pub data Strip { fader: Fader = Fader { step: decibels.unity_step }, meter: Deci
 
 // Applies the fader, and meters what comes out. The samples may go past full scale.
 fn Strip.pass(edit self, edit samples: [i32]) {
+  // No sample grows more than four times, which is what keeps the bus from overflowing.
+  claim every i in 0..samples.size { Int(samples[i]).abs() <= 4 * Int((old samples)[i]).abs() }
+
   gain = @fader.gain()
   var peak = 0
   for edit sample in samples {
@@ -38,10 +41,13 @@ pub data Desk {
 // was.
 pub fn Desk.mix(edit self, inputs: [Block; channel_count]) -> Block {
   claim never allocates
+  claim never panics
 
   // Four channels at +12 dB need 4 of the bus's 8 spare bits.
   var bus = [i32(0); block_size]
   for channel, input in inputs {
+    invariant every i in 0..block_size { Int(bus[i]).abs() <= channel * 4 * full_scale }
+
     var samples = [i32(0); block_size]
     for i, sample in input { samples[i] = sample }
     @channels[channel].pass(edit samples)

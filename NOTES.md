@@ -10,6 +10,7 @@
 4. **Off is off.** Zero gain means silence, silence means zero gain, and no boost brings either back.
 5. **Too loud stays loud.** A value that's too large to represent saturates. It never wraps around or panics.
 6. **It's safe in an audio callback.** A conversion allocates nothing, and ten million take a few seconds at most.
+7. **Integers alone.** The package uses no floating point.
 
 ## Other rules that a user would notice
 - A tie rounds up, toward plus infinity: half gain turns a sample of 3 into 2, and -3 into -1. Printing is the exception, and rounds a tie away from zero.

@@ -83,5 +83,6 @@ Those three conditions on a call are tested as your program runs, wherever its b
   - test/edges.sh mixes extreme and random values in blocks of up to 100, with and without AVX-512. It also covers loops over `apply` and `from_ratio`.
   - Only the testing machine's own code is run, and so far that has been x86-64 with AVX2 or AVX-512.
 - The speed. test/speed.sh allows ten million conversions 3 s. test/vectors.sh reads the x86-64 machine code of the slice forms and of some typical callers' loops, and fails if one isn't vector code. It wouldn't notice vector code that had become slower.
+- That the package uses no floating point. test/integers.sh searches its source.
 - Printing, including its ties.
 - What the demo's desk plays and shows.

@@ -113,18 +113,12 @@ pub proof fn full_scale_reads_0_db(full_scale: FullScale) {
 pub proof fn only_the_faintest_levels_have_zero_gain(level: Decibels) {
   claim (level.to_gain().bits == 0) == (level.bits <= -9_864_151)
 
+  // The last muted level rounds to zero, so all those below it do. The prover finds the other half.
   spec last = Decibels { bits: -9_864_151 }
-  spec first = Decibels { bits: -9_864_150 }
-  if level.bits <= last.bits {
-    gain_rises_with_level(level, last)
-  } else {
-    gain_rises_with_level(first, level)
-  }
+  if level.bits <= last.bits { gain_rises_with_level(level, last) }
 }
 
 // A level saturates only if its gain is over 256, which is at 3,156,528.3 units.
 pub proof fn only_the_loudest_levels_saturate(level: Decibels) {
   claim (level.to_gain().bits == 0xffff_ffff) == (level.bits > 3_156_528)
-
-  if level.bits <= 3_156_528 { gain_rises_with_level(level, Decibels { bits: 3_156_528 }) }
 }

@@ -55,6 +55,8 @@ load/main.stet plays ten minutes of a 64-channel desk in about 5 s, or 9 s witho
 
 A plain loop is that fast because the conversions have no branches, so the compiler turns the loop into vector code. Silence therefore takes as long as any other value. A conversion by itself takes 30 to 50 ns, so if your loop converts through a helper of your own, mark the helper `inline`.
 
+For a browser, build as Wasm. A JavaScript build takes about 5 µs for each conversion.
+
 ## What's proved
 - Every fader step, converted to a gain and back, rounds to the same step. This rests on the build, which tries each step.
 - Each fader step has more gain than those below it, and only off has zero gain. None has a gain of 4 or more.
@@ -81,7 +83,7 @@ Those three conditions on a call are tested as your program runs, wherever its b
 - That the built vector code gives the right answers.
   - The sweep converts every input both as a slice and in a caller's plain loop, with the widest vectors that the machine has. slow/sweep-no-avx512.sh does the same without AVX-512, and has to be run by hand.
   - test/edges.sh mixes extreme and random values in blocks of up to 100, with and without AVX-512. It also covers loops over `apply` and `from_ratio`.
-  - Only the testing machine's own code is run, and so far that has been x86-64 with AVX2 or AVX-512.
+  - The gate only runs the testing machine's own code, and so far that has been x86-64 with AVX2 or AVX-512. The sweep has also passed once, by hand, on the code for x86-64 without AVX2, and so have `stet test --wasm` and `stet test --js`. The code for arm64 has never been run.
 - The speed. test/speed.sh allows ten million conversions 3 s. test/vectors.sh reads the x86-64 machine code of the slice forms and of some typical callers' loops, and fails if one isn't vector code. It wouldn't notice vector code that had become slower.
 - That the package uses no floating point. test/integers.sh searches its source.
 - Printing, including its ties.

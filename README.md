@@ -43,6 +43,8 @@ All three compare with `<` and `==`.
 
 A result that's too large saturates. A gain's unit is 2^-24, so very small gains are coarse: half a unit is 0.0003 dB at -60 dB, and 0.017 dB at -96 dB.
 
+That limits a meter on 32-bit audio, since `from_ratio` rounds a peak to a gain. Against a full scale of 2^31, peaks of 1 to 63 read as silence, 64 reads 6 dB high, and one at -120 dB can be 0.26 dB out. With a full scale of 2^15 or 2^23, nothing is rounded.
+
 ## Speed
 Ten million conversions on one core of a Xeon with AVX-512, from bench/main.stet:
 
@@ -55,7 +57,7 @@ load/main.stet plays ten minutes of a 64-channel desk in about 5 s, or 9 s witho
 
 A plain loop is that fast because the conversions have no branches, so the compiler turns the loop into vector code. Silence therefore takes as long as any other value. A conversion by itself takes 30 to 50 ns, so if your loop converts through a helper of your own, mark the helper `inline`.
 
-For a browser, build as Wasm. A JavaScript build takes about 5 µs for each conversion.
+These times are for native builds. For a browser, build as Wasm. A JavaScript build takes about 5 µs for each conversion.
 
 ## What's proved
 - Every fader step, converted to a gain and back, rounds to the same step. This rests on the build, which tries each step.

@@ -9,9 +9,12 @@ None.
 3. **Raising a fader never lowers its gain,** and a louder signal never reads lower on a meter.
 4. **Off is off.** Zero gain means silence, silence means zero gain, and no boost brings either back.
 5. **Too loud stays loud.** A value that's too large to represent saturates. It never wraps around or panics.
-6. **It's safe in an audio callback.** A conversion allocates nothing, and ten million take a few seconds at most. The limit on time is for native builds only.
+6. **It's safe in an audio callback.** No conversion or smooth fader allocates or panics. Ten million conversions take a few seconds at most, and so do ten million samples of a ramp or a fade. The limit on time is for native builds only.
 7. **Integers alone.** The package uses no floating point.
 8. **A bit at a time.** No table stands in for the logarithm's squarings or the exponential's multiplications. The fader's table of gains is fine.
+9. **Blocks don't matter.** How the audio is cut into blocks never changes a smooth fader's samples, given the same requests at the same samples.
+10. **A move goes straight there.** It starts from the present gain, never turns back or overshoots, and lands exactly on its target, on time.
+11. **Muted stays muted.** No move raises a muted fader's gain, or holds up its ramp to zero.
 
 ## Other rules that a user would notice
 - A tie rounds up, toward plus infinity: half gain turns a sample of 3 into 2, and -3 into -1. Printing is the exception, and rounds a tie away from zero.
@@ -20,4 +23,11 @@ None.
 - A written number or a sum of levels at or below -32,768 dB becomes silence.
 - The faintest 32-bit peaks may meter coarsely, within the limit that README.md gives. `Gain.from_ratio` rounds a ratio below 2^-25 (-150.515 dB) to zero.
 - A level that prints as zero has no sign.
+- A smooth fader starts at rest and unmuted. Only playing a block, or filling one with gains, passes time. It reports the last step that was asked for, and the gain of the last sample or of where it rests.
+- A move of N samples, from 0 to 4,294,967,295, replaces any that's under way. Sample N and all later ones have the target's gain, and with N = 0 it rests there at once. A move to the present gain still counts down its N samples.
+- Before that, sample k of a ramp has the gain start + (target - start) × k / N, rounded once.
+- Sample k of a fade has the level first + (last - first) × k / N, rounded once, from the starting gain's level to the target step's. Silence at either end counts as -96 dB, but a level that's merely below -96 dB counts as itself. The gain is that level's, held between the starting and target gains.
+- A move's direction comes from the present gain, and not from the last step. So one that cuts a fall short still falls, if its step is above the old target but below the present gain.
+- Muting is a ramp to zero that keeps the step, and unmuting is a ramp to the step's gain. Each replaces any move, and counts from the moment it's asked. A move that's asked for while muted changes only the step. Muting a muted fader, or unmuting an unmuted one, changes nothing.
+- The demo's ordinary moves, mutes and unmutes are ramps of 480 samples.
 - The demo's meters come after their faders, and fall by 20 dB a second until they reach -96 dB. Its output clips at 24 bits, and the master's meter reads the level before that. An overload too small to move that meter off 0 dB, which is 7 in 2^23, doesn't light CLIP.

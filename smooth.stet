@@ -1,0 +1,102 @@
+// A fader whose gain changes a sample at a time, so that moving it doesn't click.
+//
+// Each gain is worked out afresh from the sample's place in its move. So no rounding builds up, and
+// it doesn't matter where a block ends.
+
+part of decibels
+
+// A ramp is straight in gain, for hiding clicks.
+pub type Shape = ramp
+
+pub type SmoothFader {
+  // The step that was last asked for, which the gain may not have reached.
+  pub readonly setting: Fader,
+  move: Move,
+  played: u32,
+} where played <= move.length
+
+// Returns a fader that's at rest at this step.
+pub fn SmoothFader.new(setting: Fader) -> SmoothFader {
+  claim never allocates
+
+  SmoothFader { setting, move: Move(setting.gain(), setting, :ramp, 0), played: 0 }
+}
+
+// Returns the gain of the last sample, or the gain that it rests at.
+pub fn SmoothFader.gain(self) -> Gain {
+  claim never allocates
+
+  @move.gain_at(@played)
+}
+
+// Returns how many samples of its move remain, which is 0 at rest.
+pub fn SmoothFader.samples_left(self) -> u32 {
+  claim never allocates
+
+  @move.length - @played
+}
+
+// Sets off from the present gain, to reach the target's in `length` samples. This replaces any move
+// that's under way.
+pub fn SmoothFader.move_to(edit self, target: Fader, shape: Shape, length: u32) {
+  claim never allocates
+
+  @setting = target
+  @begin(target, shape, length)
+}
+
+fn SmoothFader.begin(edit self, target: Fader, shape: Shape, length: u32) {
+  self = SmoothFader { ..self, move: Move(@gain(), target, shape, length), played: 0 }
+}
+
+// Scales each sample by its own gain, as `Gain.apply` does, and passes that much time.
+pub fn SmoothFader.play(edit self, edit samples: [i32]) {
+  claim never allocates
+
+  moving = min(samples.size, Int(@samples_left()))
+  for i in 0..moving {
+    samples[i] = @move.gain_at(@played + i + 1).apply(samples[i])
+  }
+
+  // The rest all have one gain, so a loop of their own is vector code.
+  resting = @move.target.gain()
+  for i in moving..samples.size { samples[i] = resting.apply(samples[i]) }
+  @played += u32(moving)
+}
+
+// Fills a block with the gains that `play` would use, and passes the same time. Applying them to
+// each side lets one fader drive a stereo pair.
+pub fn SmoothFader.fill_gains(edit self, edit gains: [Gain]) {
+  claim never allocates
+
+  moving = min(gains.size, Int(@samples_left()))
+  for i in 0..moving { gains[i] = @move.gain_at(@played + i + 1) }
+  gains[moving..].fill(@move.target.gain())
+  @played += u32(moving)
+}
+
+type Move { start: Gain, target: Fader, shape: Shape, length: u32 } where start.bits < 4 << 24
+
+fn Move.new(start: Gain, target: Fader, shape: Shape, length: u32) -> Move {
+  require start.bits < 4 << 24
+
+  Move { start, target, shape, length }
+}
+
+// Returns the gain once k samples have been played.
+inline fn Move.gain_at(self, k: Int) -> Gain {
+  require k >= 0
+
+  target = @target.gain()
+  if k >= @length { return target }
+  Gain { bits: u32(interpolate(@start.bits, target.bits, k, @length)) }
+}
+
+// Returns the number that's k / length of the way from first to last, rounded to the nearest.
+inline fn interpolate(first: Int, last: Int, k: Int, length: u32) -> Int {
+  // A fader's gains and levels are this small, so even the longest move needs only 64 bits.
+  require -1 << 26 <= first <= 1 << 26, -1 << 26 <= last <= 1 << 26
+  require 0 <= k < length
+
+  first + ((last - first) * k + length / 2).floor_div(length)
+}

@@ -1,0 +1,68 @@
+import ./decibels { Decibels, Fader, Gain, Number, SmoothFader, zero_gain }
+
+const off: Fader = Fader { step: 0 }
+const longest: u32 = 4_294_967_295
+
+fn mark(number: Number) -> Fader { Fader.nearest(Decibels(number)) }
+
+// Plays one block, whose samples are all the same.
+fn play(edit fader: SmoothFader, size: Size, sample: i32 = 20_000) -> List<i32> {
+  var samples = List.filled(size, sample)
+  fader.play(edit samples)
+  samples
+}
+
+fn take_gains(edit fader: SmoothFader, size: Size) -> List<u32> {
+  var gains = List.filled(size, Gain { bits: 999 })
+  fader.fill_gains(edit gains)
+  gains.map(gain => gain.bits)
+}
+
+test "a smooth fader starts at rest" (setting: Fader, sample: i32) {
+  var fader = SmoothFader(setting)
+  expect fader.setting == setting and fader.gain() == setting.gain() and fader.samples_left() == 0
+  expect play(edit fader, 2, sample) == List.filled(2, setting.gain().apply(sample))
+  expect take_gains(edit fader, 2) == List.filled(2, setting.gain().bits)
+}
+
+test "a ramp carries on from block to block, and reports where it is" {
+  var fader = SmoothFader(mark(0))
+  fader.move_to(off, :ramp, 4)
+  expect play(edit fader, 2) == [15_000, 10_000]
+  expect fader.setting == off and fader.gain().bits == 8_388_608 and fader.samples_left() == 2
+
+  before = fader
+  expect play(edit fader, 0).is_empty() and take_gains(edit fader, 0).is_empty()
+  expect fader == before
+
+  expect play(edit fader, 3) == [5000, 0, 0]
+  expect fader.samples_left() == 0
+}
+
+test "a ramp saturates, and a move of no length lands at once" {
+  var fader = SmoothFader(mark(0))
+  fader.move_to(mark(12), :ramp, 2)
+  var samples: [i32; 2] = [1_000_000_000, -1_000_000_000]
+  fader.play(edit samples)
+  expect samples == [2_147_483_647, -2_147_483_648]
+
+  fader.move_to(off, :ramp, 0)
+  expect fader.gain() == zero_gain and fader.samples_left() == 0
+}
+
+test "the longest ramp creeps up a unit at a time" {
+  var fader = SmoothFader(off)
+  fader.move_to(mark(0), :ramp, longest)
+  gains = take_gains(edit fader, 1000)
+  expect gains[..127].all(gain => gain == 0)
+  expect gains[127] == 1 and gains.find(2) == 383 and gains[999] == 4
+  expect fader.samples_left() == 4_294_966_295
+}
+
+test "a ramp's ties go up, whichever way it's going" {
+  var fader = SmoothFader(off)
+  fader.move_to(mark(-96), :ramp, 4)
+  expect take_gains(edit fader, 4) == [67, 133, 200, 266]
+  fader.move_to(off, :ramp, 4)
+  expect take_gains(edit fader, 4) == [200, 133, 67, 0]
+}

@@ -5,8 +5,8 @@
 
 part of decibels
 
-// A ramp is straight in gain, for hiding clicks.
-pub type Shape = ramp
+// A ramp is straight in gain, for hiding clicks. A fade is even in decibels, for the ear.
+pub type Shape = ramp | fade
 
 pub type SmoothFader {
   // The step that was last asked for, which the gain may not have reached.
@@ -75,12 +75,26 @@ pub fn SmoothFader.fill_gains(edit self, edit gains: [Gain]) {
   @played += u32(moving)
 }
 
-type Move { start: Gain, target: Fader, shape: Shape, length: u32 } where start.bits < 4 << 24
+type Move {
+  start: Gain,
+  target: Fader,
+  shape: Shape,
+  length: u32,
+  // The levels that a fade runs between. They're kept so that no sample needs a logarithm.
+  first: Decibels,
+  last: Decibels,
+} where start.bits < 4 << 24
 
 fn Move.new(start: Gain, target: Fader, shape: Shape, length: u32) -> Move {
   require start.bits < 4 << 24
 
-  Move { start, target, shape, length }
+  (first, last) = (fade_end(start.to_decibels()), fade_end(target.level()))
+  Move { start, target, shape, length, first, last }
+}
+
+// Silence is infinitely far down, so a fade counts it as the fader's lowest mark.
+fn fade_end(level: Decibels) -> Decibels {
+  if level == silence { Decibels(-96) } else { level }
 }
 
 // Returns the gain once k samples have been played.
@@ -89,7 +103,17 @@ inline fn Move.gain_at(self, k: Int) -> Gain {
 
   target = @target.gain()
   if k >= @length { return target }
-  Gain { bits: u32(interpolate(@start.bits, target.bits, k, @length)) }
+
+  // A fade's first level needn't convert back to the gain that it came from.
+  if k == 0 { return @start }
+
+  match @shape {
+    :ramp => Gain { bits: u32(interpolate(@start.bits, target.bits, k, @length)) }
+    :fade => {
+      gain = Decibels { bits: i32(interpolate(@first.bits, @last.bits, k, @length)) }.to_gain()
+      Gain { bits: gain.bits.clamp(min(@start.bits, target.bits), max(@start.bits, target.bits)) }
+    }
+  }
 }
 
 // Returns the number that's k / length of the way from first to last, rounded to the nearest.

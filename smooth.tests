@@ -1,4 +1,4 @@
-import ./decibels { Decibels, Fader, Gain, Number, SmoothFader, zero_gain }
+import ./decibels { Decibels, Fader, Gain, Number, Shape, SmoothFader, zero_gain }
 
 const off: Fader = Fader { step: 0 }
 const longest: u32 = 4_294_967_295
@@ -46,7 +46,7 @@ test "a ramp saturates, and a move of no length lands at once" {
   fader.play(edit samples)
   expect samples == [2_147_483_647, -2_147_483_648]
 
-  fader.move_to(off, :ramp, 0)
+  fader.move_to(off, each(Shape.all), 0)
   expect fader.gain() == zero_gain and fader.samples_left() == 0
 }
 
@@ -65,4 +65,48 @@ test "a ramp's ties go up, whichever way it's going" {
   expect take_gains(edit fader, 4) == [67, 133, 200, 266]
   fader.move_to(off, :ramp, 4)
   expect take_gains(edit fader, 4) == [200, 133, 67, 0]
+}
+
+test "a fade is even in decibels, as one block or as four" {
+  size = each(4, 1)
+  var fader = SmoothFader(mark(0)), heard = List<i32>()
+  fader.move_to(mark(-60), :fade, 3)
+  for _ in 0..4 / size { heard += play(edit fader, size) }
+  expect heard == [2000, 200, 20, 20]
+}
+
+test "a fade counts silence at either end as -96 dB" {
+  var fader = SmoothFader(mark(0))
+  fader.move_to(off, :fade, 4)
+  expect play(edit fader, 4, 1_000_000) == [63_096, 3981, 251, 0]
+  fader.move_to(mark(0), :fade, 4)
+  expect fader.gain() == zero_gain
+  expect play(edit fader, 4, 1_000_000) == [251, 3981, 63_096, 1_000_000]
+}
+
+test "a fade takes over from where a ramp has got to" {
+  var fader = SmoothFader(mark(0))
+  fader.move_to(off, :ramp, 4)
+  _ = play(edit fader, 2)
+  fader.move_to(mark(0), :fade, 2)
+  expect play(edit fader, 3) == [14_142, 20_000, 20_000]
+}
+
+test "a fade to off never rises, even from below -96 dB" {
+  var fader = SmoothFader(off)
+  fader.move_to(mark(-96), :ramp, 4)
+  expect take_gains(edit fader, 1) == [67]
+  fader.move_to(off, :fade, 3)
+  expect take_gains(edit fader, 3) == [67, 67, 0]
+  fader.move_to(off, :fade, 4)
+  expect fader.samples_left() == 4
+  expect take_gains(edit fader, 4) == [0, 0, 0, 0]
+}
+
+test "a fade up from below -96 dB starts at its own level" {
+  var fader = SmoothFader(off)
+  fader.move_to(mark(-96), :ramp, 266)
+  expect take_gains(edit fader, 1) == [1]
+  fader.move_to(mark(0), :fade, 3)
+  expect take_gains(edit fader, 3) == [1 << 8, 1 << 16, 1 << 24]
 }

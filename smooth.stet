@@ -11,15 +11,17 @@ pub type Shape = ramp | fade
 pub type SmoothFader {
   // The step that was last asked for, which the gain may not have reached.
   pub readonly setting: Fader,
+  // This is true from the moment that it's asked for, while the gain is still on its way down.
+  pub readonly is_muted: Bool,
   move: Move,
   played: u32,
 } where played <= move.length
 
-// Returns a fader that's at rest at this step.
+// Returns a fader that's at rest at this step, and unmuted.
 pub fn SmoothFader.new(setting: Fader) -> SmoothFader {
   claim never allocates
 
-  SmoothFader { setting, move: Move(setting.gain(), setting, :ramp, 0), played: 0 }
+  SmoothFader { setting, is_muted: false, move: Move(setting.gain(), setting, :ramp, 0), played: 0 }
 }
 
 // Returns the gain of the last sample, or the gain that it rests at.
@@ -37,12 +39,30 @@ pub fn SmoothFader.samples_left(self) -> u32 {
 }
 
 // Sets off from the present gain, to reach the target's in `length` samples. This replaces any move
-// that's under way.
+// that's under way. While the fader is muted, it changes only the setting.
 pub fn SmoothFader.move_to(edit self, target: Fader, shape: Shape, length: u32) {
   claim never allocates
 
   @setting = target
-  @begin(target, shape, length)
+  if not @is_muted { @begin(target, shape, length) }
+}
+
+// Ramps to zero gain in place of any move, and keeps the setting. A muted fader is left as it is.
+pub fn SmoothFader.mute(edit self, length: u32) {
+  claim never allocates
+
+  if @is_muted { return }
+  @begin(Fader { step: 0 }, :ramp, length)
+  @is_muted = true
+}
+
+// Ramps to the setting's gain, even if the mute hasn't finished. An unmuted fader is left as it is.
+pub fn SmoothFader.unmute(edit self, length: u32) {
+  claim never allocates
+
+  if not @is_muted { return }
+  @is_muted = false
+  @begin(@setting, :ramp, length)
 }
 
 fn SmoothFader.begin(edit self, target: Fader, shape: Shape, length: u32) {

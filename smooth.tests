@@ -110,3 +110,37 @@ test "a fade up from below -96 dB starts at its own level" {
   fader.move_to(mark(0), :fade, 3)
   expect take_gains(edit fader, 3) == [1 << 8, 1 << 16, 1 << 24]
 }
+
+test "while it's muted, a move changes only the step that it will come back to" {
+  var fader = SmoothFader(mark(0))
+  expect not fader.is_muted
+  fader.mute(4)
+  expect fader.is_muted and fader.setting == mark(0)
+  expect play(edit fader, 2) == [15_000, 10_000]
+
+  fader.move_to(mark(-6), each(Shape.all), 0)
+  fader.mute(100)
+  expect play(edit fader, 3) == [5000, 0, 0]
+  expect fader.is_muted and fader.setting == mark(-6)
+
+  fader.unmute(2)
+  expect not fader.is_muted
+  expect play(edit fader, 3) == [5012, 10_024, 10_024]
+}
+
+test "a mute replaces a fade, and an unmute replaces a mute" {
+  var fader = SmoothFader(mark(0))
+  fader.move_to(mark(-60), :fade, 3)
+  expect play(edit fader, 1) == [2000]
+  fader.mute(4)
+  expect play(edit fader, 2) == [1500, 1000]
+  fader.unmute(2)
+  expect play(edit fader, 3) == [510, 20, 20]
+}
+
+test "unmuting an unmuted fader leaves its move alone" (length: u32) {
+  var fader = SmoothFader(mark(0))
+  fader.move_to(mark(-60), :fade, 3)
+  fader.unmute(length)
+  expect play(edit fader, 3) == [2000, 200, 20]
+}

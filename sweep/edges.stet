@@ -3,10 +3,11 @@
 // The sweep's blocks are all long, and their neighbors are almost equal. So it would miss a lane
 // that took its neighbor's answer, or a fault in the code for the last few items of a loop.
 
-import decibels { Decibels, Gain }
+import decibels { Decibels, Fader, Gain, SmoothFader, top_step }
 import random
 import ./loops
 import ./plain
+import ./plain_fader { PlainFader }
 
 // Sizes run from empty to past three whole rows, so every lane and every size of tail is used.
 const largest_block = 100
@@ -24,6 +25,8 @@ fn main() {
       gain = Gain { bits: any_bits(edit rng) }
       check_samples(gain, List.filled_by(size, _ => any_signed(edit rng)))
     }
+
+    check_smooth_fader(edit rng, turns: 1000)
   }
 
   Console.print("every block has the right answers")
@@ -91,6 +94,65 @@ fn check_samples(gain: Gain, samples: [i32]) {
 
   peak = right.map(sample => sample.abs()).max() else 0
   compare("a peak", [meter.bits], [plain.level_of(ratio(peak, 1 << 23))], _ => "{peak}")
+}
+
+// Gives a smooth fader and the plain one the same requests, between blocks of any size.
+fn check_smooth_fader(edit rng: random.Rng, turns: Int) {
+  setting = any_fader(edit rng)
+  var fader = SmoothFader(setting), model = PlainFader(setting.step)
+  for turn in 0..turns {
+    if rng.below(2) == 0 {
+      request_of_both(edit rng, edit fader, edit model)
+    } else {
+      check_smooth_block(edit rng, edit fader, edit model)
+    }
+
+    report = (Int(fader.setting.step), fader.is_muted, fader.gain().bits, Int(fader.samples_left()))
+    right = (model.step, model.is_muted, model.gain, model.left)
+    compare("a smooth fader's report", [report], [right], _ => "turn {turn}")
+  }
+}
+
+fn request_of_both(edit rng: random.Rng, edit fader: SmoothFader, edit model: PlainFader) {
+  // Short moves finish and have ties. Long ones get cut short, and can leave the faintest gains.
+  length = if rng.below(3) == 0 { any_bits(edit rng) } else { u32(rng.below(256) >> rng.below(8)) }
+  match rng.below(6) {
+    0 => {
+      fader.mute(length)
+      model.set_muted(true, length)
+    }
+    1 | 2 => {
+      fader.unmute(length)
+      model.set_muted(false, length)
+    }
+    else => {
+      (target, is_fade) = (any_fader(edit rng), rng.below(2) == 0)
+      fader.move_to(target, if is_fade { :fade } else { :ramp }, length)
+      model.move_to(target.step, is_fade, length)
+    }
+  }
+}
+
+// Half of these are at an end of the fader's travel.
+fn any_fader(edit rng: random.Rng) -> Fader {
+  if rng.below(2) == 0 { return Fader { step: rng.below(top_step + 1) } }
+  Fader { step: [0, 1, top_step][rng.below(3)] }
+}
+
+fn check_smooth_block(edit rng: random.Rng, edit fader: SmoothFader, edit model: PlainFader) {
+  size = rng.below(largest_block + 1) >> rng.below(4)
+  right_gains = List.filled_by(size, _ => Gain { bits: model.next() })
+  if rng.below(2) == 0 {
+    var gains = room_for_gains(size)
+    fader.fill_gains(edit gains)
+    compare("fill_gains", gains, right_gains, _ => "step {model.step}")
+  } else {
+    samples = List.filled_by(size, _ => any_signed(edit rng))
+    var output = copy samples
+    fader.play(edit output)
+    right = List.filled_by(size, i => product(samples[i], right_gains[i].bits))
+    compare("play", output, right, i => "{samples[i]} times {right_gains[i].bits}")
+  }
 }
 
 // These two work their answers out in 128 bits, straight from the formats.

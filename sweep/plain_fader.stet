@@ -1,0 +1,66 @@
+// The smooth fader in its plainest form, which takes one sample at a time and works in 128 bits.
+// It's written from the rules in NOTES.md, and shares nothing with the package.
+
+import ./plain
+
+pub type PlainFader {
+  pub readonly step: Int,
+  pub readonly gain: u32,
+  pub readonly is_muted: Bool = false,
+  pub readonly left: Int = 0,
+  start: u32 = 0,
+  target_step: Int = 0,
+  is_fade: Bool = false,
+  length: Int = 0,
+}
+
+pub fn PlainFader.new(step: Int) -> PlainFader { PlainFader { step, gain: gain_of_step(step) } }
+
+pub fn PlainFader.move_to(edit self, step: Int, is_fade: Bool, length: Int) {
+  @step = step
+  if not @is_muted { @set_off(step, is_fade, length) }
+}
+
+pub fn PlainFader.set_muted(edit self, is_muted: Bool, length: Int) {
+  if is_muted != @is_muted {
+    @set_off(if is_muted { 0 } else { @step }, is_fade: false, length)
+  }
+
+  @is_muted = is_muted
+}
+
+fn PlainFader.set_off(edit self, target_step: Int, is_fade: Bool, length: Int) {
+  self = PlainFader { ..self, start: @gain, target_step, is_fade, length, left: length }
+  if length == 0 { @gain = gain_of_step(target_step) }
+}
+
+// Passes one sample, and returns its gain.
+pub fn PlainFader.next(edit self) -> u32 {
+  if @left == 0 { return @gain }
+  @left -= 1
+  target = gain_of_step(@target_step)
+  @gain = if @left == 0 {
+    target
+  } else if @is_fade {
+    first = if @start == 0 { -96 * 65_536 } else { Int(plain.level_of(@start)) }
+    last = if @target_step == 0 { -96 * 65_536 } else { level_of_step(@target_step) }
+    plain.gain_of(i32(@between(first, last))).clamp(min(@start, target), max(@start, target))
+  } else {
+    u32(@between(@start, target))
+  }
+
+  @gain
+}
+
+// Weighs the two ends by how much of the move is left, and how much is done.
+fn PlainFader.between(self, first: Int, last: Int) -> Int {
+  rounded(i128(first) * i128(@left) + i128(last) * i128(@length - @left), @length)
+}
+
+fn level_of_step(step: Int) -> Int { rounded(i128(step - 961) * 65_536, 10) }
+
+fn gain_of_step(step: Int) -> u32 {
+  if step == 0 { 0 } else { plain.gain_of(i32(level_of_step(step))) }
+}
+
+fn rounded(n: i128, divisor: i128) -> Int { Int((2 * n + divisor).floor_div(2 * divisor)) }

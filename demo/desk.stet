@@ -1,7 +1,7 @@
 // A small mixing desk for 24-bit audio. Each channel goes through its fader and its meter to one
 // bus, which goes through the master's.
 
-import decibels { Decibels, Fader, Gain, silence }
+import decibels { Decibels, Fader, Gain, SmoothFader, silence }
 
 pub const channel_count = 4
 pub const block_size = 480  // 10 ms at 48 kHz.
@@ -14,19 +14,26 @@ pub type Block = [Sample; block_size]
 const fall_per_block: Decibels = Decibels(-0.2)
 const meter_floor: Decibels = Decibels(-96)
 
-pub data Strip { fader: Fader = Fader { step: decibels.unity_step }, meter: Decibels = silence }
+// An ordinary move or mute takes 10 ms, which hides its click and still feels immediate.
+const ramp_length = 480
+
+pub data Strip {
+  fader: SmoothFader = SmoothFader(Fader { step: decibels.unity_step }),
+  meter: Decibels = silence,
+}
+
+pub fn Strip.move_to(edit self, target: Fader) { @fader.move_to(target, :ramp, ramp_length) }
+pub fn Strip.mute(edit self) { @fader.mute(ramp_length) }
+pub fn Strip.unmute(edit self) { @fader.unmute(ramp_length) }
 
 // Applies the fader, and meters what comes out. The samples may go past full scale.
 fn Strip.pass(edit self, edit samples: [i32]) {
   // No sample grows more than four times, which is what keeps the bus from overflowing.
   claim every i in 0..samples.size { Int(samples[i]).abs() <= 4 * Int((old samples)[i]).abs() }
 
-  gain = @fader.gain()
+  @fader.play(edit samples)
   var peak = 0
-  for edit sample in samples {
-    sample = gain.apply(sample)
-    peak = max(peak, Int(sample).abs())
-  }
+  for sample in samples { peak = max(peak, Int(sample).abs()) }
 
   fallen = if @meter > meter_floor { @meter.plus(fall_per_block) } else { silence }
   @meter = max(fallen, Gain.from_ratio(u32(peak), full_scale).to_decibels())

@@ -13,8 +13,8 @@ test "at unity, the output is the sum of the channels" {
 
 test "faders in a row add their decibels" {
   var desk = Desk {}
-  desk.channels[0].fader = Fader.nearest(Decibels(-26))
-  desk.master.fader = Fader.nearest(Decibels(6))
+  desk.channels[0].fader = SmoothFader(Fader.nearest(Decibels(-26)))
+  desk.master.fader = SmoothFader(Fader.nearest(Decibels(6)))
 
   // Each fader rounds. The channel's 50,118.72 becomes 50,119, which the master makes 100,000.55.
   expect desk.mix(on_first_channel(1_000_000)) == steady(100_001)
@@ -23,7 +23,7 @@ test "faders in a row add their decibels" {
 test "with a full-scale input, the meter reads what the fader is set to" {
   for step in 0..=decibels.top_step {
     var desk = Desk {}
-    desk.channels[0].fader = Fader { step }
+    desk.channels[0].fader = SmoothFader(Fader { step })
     _ = desk.mix(on_first_channel(-full_scale))
     expect Fader.nearest(desk.channels[0].meter).step == step
   }
@@ -31,15 +31,15 @@ test "with a full-scale input, the meter reads what the fader is set to" {
 
 test "a fader that's off lets nothing through" (sample: Sample) {
   var desk = Desk {}
-  desk.channels[0].fader = Fader { step: 0 }
-  desk.master.fader = Fader { step: decibels.top_step }
+  desk.channels[0].fader = SmoothFader(Fader { step: 0 })
+  desk.master.fader = SmoothFader(Fader { step: decibels.top_step })
   expect desk.mix(on_first_channel(sample)) == steady(0)
   expect desk.channels[0].meter == silence and desk.master.meter == silence
 }
 
 test "with everything at the top, the output clips and the meter shows the overload" {
   sample: Sample = each(-full_scale, full_scale - 1)
-  top = Strip { fader: Fader { step: decibels.top_step } }
+  top = Strip { fader: SmoothFader(Fader { step: decibels.top_step }) }
   var desk = Desk { channels: [top; channel_count], master: top }
   expect desk.mix([steady(sample); channel_count]) == steady(sample)
   expect "{desk.master.meter}" == "+36.04 dB"
@@ -65,8 +65,41 @@ test "a meter falls as far as -96 dB before it goes out" {
   expect desk.master.meter == silence
 }
 
+// A block that goes in a straight line, and reaches its end on its last sample.
+fn slope(from: Int, to: Int) -> Block {
+  var block = steady(0)
+  for i in 0..block_size { block[i] = i32(from + (to - from) * (i + 1) / 480) }
+  block
+}
+
+test "a move, a mute and an unmute each ramp over 480 samples, on a channel or the master" {
+  is_master = each(false, true)
+  var desk = Desk {}
+  for (request, from, to) in [("mute", 4800, 0), ("unmute", 0, 4800), ("move", 4800, 0)] {
+    edit strip = if is_master { desk.master } else { desk.channels[0] }
+    match request {
+      "mute" => strip.mute()
+      "unmute" => strip.unmute()
+      else => strip.move_to(Fader { step: 0 })
+    }
+
+    expect desk.mix(on_first_channel(4800)) == slope(from, to)
+    expect desk.mix(on_first_channel(4800)) == steady(i32(to))
+  }
+}
+
+test "a meter follows a timed fade" {
+  var desk = Desk {}
+  desk.master.fader.move_to(Fader.nearest(Decibels(-10)), :fade, 100 * block_size)
+  for block in 0..=100 {
+    // A block's peak is its first sample, and each block takes off one more step.
+    _ = desk.mix(on_first_channel(-full_scale))
+    expect Fader.nearest(desk.master.meter).step == decibels.unity_step - block
+  }
+}
+
 fn any_strip(edit rng: random.Rng) -> Strip {
-  Strip { fader: Fader { step: rng.below(decibels.top_step + 1) } }
+  Strip { fader: SmoothFader(Fader { step: rng.below(decibels.top_step + 1) }) }
 }
 
 fn noise(edit rng: random.Rng) -> Block {

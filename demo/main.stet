@@ -3,6 +3,8 @@
 import decibels { Decibels, Fader }
 import ./desk { Block, Desk, Strip, block_size, channel_count, full_scale }
 
+const sample_rate = 48_000
+
 // A triangle wave. Its period is in samples, and divides a block, so one block can be repeated.
 data Source { name: Str, period: Int, peak: Decibels }
 
@@ -28,23 +30,34 @@ fn main() {
   var mixer = Desk {}
   play("Every fader is at 0 dB", edit mixer)
 
-  mixer.channels[0].fader = Fader.nearest(Decibels(-6))
-  mixer.channels[2].fader = Fader.nearest(Decibels(9.5))
-  mixer.channels[3].fader = Fader { step: 0 }
+  mixer.channels[0].move_to(Fader.nearest(Decibels(-6)))
+  mixer.channels[2].move_to(Fader.nearest(Decibels(9.5)))
+  mixer.channels[3].move_to(Fader { step: 0 })
   play("The bass comes down, the voice goes up and the bell is off", edit mixer)
 
-  mixer.master.fader = mixer.master.fader.moved(1000)
+  mixer.master.move_to(mixer.master.fader.setting.moved(1000))
   play("The master is pushed as far as it goes", edit mixer)
 
-  mixer.master.fader = Fader.nearest(Decibels(-30))
+  mixer.master.move_to(Fader.nearest(Decibels(-30)))
   play("The master is pulled down", edit mixer)
+
+  mixer.master.fader.move_to(Fader.nearest(Decibels(0)), :fade, 3 * sample_rate)
+  for second in 1..=3 {
+    play("The master fades back to 0 dB: {second} of 3 seconds", edit mixer, seconds: 1)
+  }
+
+  mixer.channels[2].mute()
+  play("The voice is muted", edit mixer)
+
+  mixer.channels[2].unmute()
+  play("The voice is unmuted", edit mixer)
 }
 
-// Mixes five seconds of audio, which lets the meters settle, and then prints them.
-fn play(title: Str, edit mixer: Desk) {
+// Mixes some audio, and then prints the meters. Five seconds lets them settle.
+fn play(title: Str, edit mixer: Desk, seconds: Int = 5) {
   var inputs: [Block; channel_count] = [[0; block_size]; channel_count]
   for i, source in sources { inputs[i] = source.block() }
-  for _ in 0..500 { _ = mixer.mix(inputs) }
+  for _ in 0..seconds * sample_rate / block_size { _ = mixer.mix(inputs) }
 
   Console.print(title)
   Console.print("             fader      meter  -60       -40       -20       0")
@@ -61,8 +74,9 @@ fn print_strip(name: Str, strip: Strip) {
   }
 
   if strip.meter > Decibels(0) { lights.add(" CLIP") }
+  if strip.fader.is_muted { lights.add(" MUTE") }
 
-  fader = "{strip.fader.level()}".pad_start(10)
+  fader = "{strip.fader.setting.level()}".pad_start(10)
   meter = "{strip.meter}".pad_start(10)
   Console.print("  {name.pad_end(6)}{fader} {meter}  {lights}")
 }

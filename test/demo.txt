@@ -30,3 +30,43 @@ The master is pulled down
   bell     -inf dB    -inf dB  ...............................
   master -30.00 dB  -37.13 dB  ############...................
 
+The master fades back to 0 dB: 1 of 3 seconds
+             fader      meter  -60       -40       -20       0
+  bass    -6.00 dB  -18.00 dB  ######################.........
+  keys     0.00 dB  -18.00 dB  ######################.........
+  voice   +9.50 dB  -14.50 dB  #######################........
+  bell     -inf dB    -inf dB  ...............................
+  master   0.00 dB  -27.18 dB  #################..............
+
+The master fades back to 0 dB: 2 of 3 seconds
+             fader      meter  -60       -40       -20       0
+  bass    -6.00 dB  -18.00 dB  ######################.........
+  keys     0.00 dB  -18.00 dB  ######################.........
+  voice   +9.50 dB  -14.50 dB  #######################........
+  bell     -inf dB    -inf dB  ...............................
+  master   0.00 dB  -17.18 dB  ######################.........
+
+The master fades back to 0 dB: 3 of 3 seconds
+             fader      meter  -60       -40       -20       0
+  bass    -6.00 dB  -18.00 dB  ######################.........
+  keys     0.00 dB  -18.00 dB  ######################.........
+  voice   +9.50 dB  -14.50 dB  #######################........
+  bell     -inf dB    -inf dB  ...............................
+  master   0.00 dB   -7.18 dB  ###########################....
+
+The voice is muted
+             fader      meter  -60       -40       -20       0
+  bass    -6.00 dB  -18.00 dB  ######################.........
+  keys     0.00 dB  -18.00 dB  ######################.........
+  voice   +9.50 dB    -inf dB  ............................... MUTE
+  bell     -inf dB    -inf dB  ...............................
+  master   0.00 dB  -11.98 dB  #########################......
+
+The voice is unmuted
+             fader      meter  -60       -40       -20       0
+  bass    -6.00 dB  -18.00 dB  ######################.........
+  keys     0.00 dB  -18.00 dB  ######################.........
+  voice   +9.50 dB  -14.50 dB  #######################........
+  bell     -inf dB    -inf dB  ...............................
+  master   0.00 dB   -7.13 dB  ###########################....
+

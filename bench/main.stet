@@ -1,9 +1,11 @@
-// Times ten million conversions each way, and fails if a run takes more than a few seconds.
+// Times ten million conversions each way, and as many samples of a smooth fader. It fails if a run
+// takes more than a few seconds.
 
-import decibels { Decibels, Gain }
+import decibels { Decibels, Fader, Gain, Shape, SmoothFader }
 import random
 
 const conversions = 10_000_000
+const sample_count = 10_000_000
 const time_limit = 3s
 
 fn main() {
@@ -26,6 +28,38 @@ fn main() {
 
   // Using the answers keeps the compiler from dropping the work.
   Console.print("checksum {gains.sum(gain => Int(gain.bits))}")
+
+  resting = SmoothFader(Fader.nearest(Decibels(6)))
+  time_fader("at rest", resting)
+  for shape in Shape.all {
+    var moving = copy resting
+    moving.move_to(Fader { step: 0 }, shape, sample_count)
+    time_fader("in a {shape.name}", moving)
+  }
+}
+
+// Blocks of one sample show what each call costs.
+fn time_fader(name: Str, start: SmoothFader) {
+  var rng = random.new(1)
+  for size in [480, 1] {
+    var samples = List.filled_by(sample_count, _ => i32(rng.below(1 << 24) - (1 << 23)))
+    var gains = List.filled(sample_count, decibels.max_gain)
+    var player = copy start, filler = copy start
+    time("playing {name}, in blocks of {size}", () => {
+      for at in 0..sample_count by size {
+        player.play(edit samples[at..min(at + size, sample_count)])
+      }
+    })
+
+    time("filling gains {name}, in blocks of {size}", () => {
+      for at in 0..sample_count by size {
+        filler.fill_gains(edit gains[at..min(at + size, sample_count)])
+      }
+    })
+
+    checksum = samples.sum(sample => Int(sample)) + gains.sum(gain => Int(gain.bits))
+    Console.print("checksum {checksum}")
+  }
 }
 
 fn time(name: Str, work: fn()) {

@@ -1,5 +1,5 @@
 #!/bin/sh
-# Ten million conversions take a few seconds at most, in an optimized build.
+# Ten million conversions, or samples of a smooth fader, take a few seconds at most when optimized.
 set -e
 stet build bench/main.stet -o tmp/bench
 tmp/bench

@@ -14,28 +14,28 @@ pub type SmoothFader {
   // This is true from the moment that it's asked for, while the gain is still on its way down.
   pub readonly is_muted: Bool,
   move: Move,
-  played: u32,
-} where played <= move.length
+}
 
 // Returns a fader that's at rest at this step, and unmuted.
 pub fn SmoothFader.new(setting: Fader) -> SmoothFader {
   claim never allocates
 
-  SmoothFader { setting, is_muted: false, move: Move(setting.gain(), setting, :ramp, 0), played: 0 }
+  SmoothFader { setting, is_muted: false, move: Move(setting.gain(), setting, :ramp, 0) }
 }
 
 // Returns the gain of the last sample, or the gain that it rests at.
 pub fn SmoothFader.gain(self) -> Gain {
+  claim result == @gain_after(0)
   claim never allocates
 
-  @move.gain_at(@played)
+  @move.gain_at(@move.played)
 }
 
 // Returns how many samples of its move remain, which is 0 at rest.
 pub fn SmoothFader.samples_left(self) -> u32 {
   claim never allocates
 
-  @move.length - @played
+  @move.length - @move.played
 }
 
 // Sets off from the present gain, to reach the target's in `length` samples. This replaces any move
@@ -43,8 +43,8 @@ pub fn SmoothFader.samples_left(self) -> u32 {
 pub fn SmoothFader.move_to(edit self, target: Fader, shape: Shape, length: u32) {
   claim never allocates
 
+  if not @is_muted { @move = Move(@gain(), target, shape, length) }
   @setting = target
-  if not @is_muted { @begin(target, shape, length) }
 }
 
 // Ramps to zero gain in place of any move, and keeps the setting. A muted fader is left as it is.
@@ -52,7 +52,7 @@ pub fn SmoothFader.mute(edit self, length: u32) {
   claim never allocates
 
   if @is_muted { return }
-  @begin(Fader { step: 0 }, :ramp, length)
+  @move = Move(@gain(), Fader { step: 0 }, :ramp, length)
   @is_muted = true
 }
 
@@ -61,38 +61,56 @@ pub fn SmoothFader.unmute(edit self, length: u32) {
   claim never allocates
 
   if not @is_muted { return }
+  @move = Move(@gain(), @setting, :ramp, length)
   @is_muted = false
-  @begin(@setting, :ramp, length)
-}
-
-fn SmoothFader.begin(edit self, target: Fader, shape: Shape, length: u32) {
-  self = SmoothFader { ..self, move: Move(@gain(), target, shape, length), played: 0 }
 }
 
 // Scales each sample by its own gain, as `Gain.apply` does, and passes that much time.
 pub fn SmoothFader.play(edit self, edit samples: [i32]) {
+  claim every i in 0..samples.size {
+    samples[i] == (old self).gain_after(i + 1).apply((old samples)[i])
+  }
+
+  claim self == (old self).after(samples.size)
   claim never allocates
 
   moving = min(samples.size, Int(@samples_left()))
   for i in 0..moving {
-    samples[i] = @move.gain_at(@played + i + 1).apply(samples[i])
+    samples[i] = @move.gain_at(@move.played + i + 1).apply(samples[i])
   }
 
   // The rest all have one gain, so a loop of their own is vector code.
   resting = @move.target.gain()
   for i in moving..samples.size { samples[i] = resting.apply(samples[i]) }
-  @played += u32(moving)
+  @move.played += u32(moving)
 }
 
 // Fills a block with the gains that `play` would use, and passes the same time. Applying them to
 // each side lets one fader drive a stereo pair.
 pub fn SmoothFader.fill_gains(edit self, edit gains: [Gain]) {
+  claim every i in 0..gains.size { gains[i] == (old self).gain_after(i + 1) }
+  claim self == (old self).after(gains.size)
   claim never allocates
 
   moving = min(gains.size, Int(@samples_left()))
-  for i in 0..moving { gains[i] = @move.gain_at(@played + i + 1) }
+  for i in 0..moving { gains[i] = @move.gain_at(@move.played + i + 1) }
   gains[moving..].fill(@move.target.gain())
-  @played += u32(moving)
+  @move.played += u32(moving)
+}
+
+// This fader once that many more samples have passed, with no request in between.
+pub spec fn SmoothFader.after(self, count: Int) -> SmoothFader {
+  require count >= 0
+
+  played = u32(min(@move.played + count, Int(@move.length)))
+  SmoothFader { ..self, move: Move { ..@move, played } }
+}
+
+// And its gain then.
+pub spec fn SmoothFader.gain_after(self, count: Int) -> Gain {
+  require count >= 0
+
+  @move.gain_at(min(@move.played + count, Int(@move.length)))
 }
 
 type Move {
@@ -100,16 +118,19 @@ type Move {
   target: Fader,
   shape: Shape,
   length: u32,
+  played: u32,
   // The levels that a fade runs between. They're kept so that no sample needs a logarithm.
   first: Decibels,
   last: Decibels,
-} where start.bits < 4 << 24
+} where played <= length
+  claim @start.bits < 4 << 24
+  claim @first == fade_end(@start.to_decibels()) and @last == fade_end(@target.level())
 
 fn Move.new(start: Gain, target: Fader, shape: Shape, length: u32) -> Move {
-  require start.bits < 4 << 24
+  proved require start.bits < 4 << 24
 
   (first, last) = (fade_end(start.to_decibels()), fade_end(target.level()))
-  Move { start, target, shape, length, first, last }
+  Move { start, target, shape, length, played: 0, first, last }
 }
 
 // Silence is infinitely far down, so a fade counts it as the fader's lowest mark.
@@ -120,6 +141,7 @@ fn fade_end(level: Decibels) -> Decibels {
 // Returns the gain once k samples have been played.
 inline fn Move.gain_at(self, k: Int) -> Gain {
   require k >= 0
+  claim result.bits < 4 << 24
 
   target = @target.gain()
   if k >= @length { return target }
@@ -141,6 +163,7 @@ inline fn interpolate(first: Int, last: Int, k: Int, length: u32) -> Int {
   // A fader's gains and levels are this small, so even the longest move needs only 64 bits.
   require -1 << 26 <= first <= 1 << 26, -1 << 26 <= last <= 1 << 26
   require 0 <= k < length
+  claim min(first, last) <= result <= max(first, last)
 
   first + ((last - first) * k + length / 2).floor_div(length)
 }

@@ -2,6 +2,8 @@
 //
 // Each gain is worked out afresh from the sample's place in its move. So no rounding builds up, and
 // it doesn't matter where a block ends.
+//
+// The claims spell out the formulas, so that they don't share a mistake with the code.
 
 part of decibels
 
@@ -15,9 +17,12 @@ pub type SmoothFader {
   pub readonly is_muted: Bool,
   move: Move,
 }
+  claim @move.target.step == if @is_muted { 0 } else { @setting.step }
 
 // Returns a fader that's at rest at this step, and unmuted.
 pub fn SmoothFader.new(setting: Fader) -> SmoothFader {
+  claim result.setting == setting and not result.is_muted
+  claim result.gain() == setting.gain() and result.samples_left() == 0
   claim never allocates
 
   SmoothFader { setting, is_muted: false, move: Move(setting.gain(), setting, :ramp, 0) }
@@ -41,6 +46,9 @@ pub fn SmoothFader.samples_left(self) -> u32 {
 // Sets off from the present gain, to reach the target's in `length` samples. This replaces any move
 // that's under way. While the fader is muted, it changes only the setting.
 pub fn SmoothFader.move_to(edit self, target: Fader, shape: Shape, length: u32) {
+  claim @setting == target and @is_muted == old @is_muted
+  claim if @is_muted { @move == old @move }
+  claim if not @is_muted { @is_starting((old self).gain(), target, shape, length) }
   claim never allocates
 
   if not @is_muted { @move = Move(@gain(), target, shape, length) }
@@ -49,6 +57,12 @@ pub fn SmoothFader.move_to(edit self, target: Fader, shape: Shape, length: u32) 
 
 // Ramps to zero gain in place of any move, and keeps the setting. A muted fader is left as it is.
 pub fn SmoothFader.mute(edit self, length: u32) {
+  claim @is_muted and @setting == old @setting
+  claim if old @is_muted { self == old self }
+  claim if not old @is_muted {
+    @is_starting((old self).gain(), Fader { step: 0 }, :ramp, length)
+  }
+
   claim never allocates
 
   if @is_muted { return }
@@ -58,6 +72,9 @@ pub fn SmoothFader.mute(edit self, length: u32) {
 
 // Ramps to the setting's gain, even if the mute hasn't finished. An unmuted fader is left as it is.
 pub fn SmoothFader.unmute(edit self, length: u32) {
+  claim not @is_muted and @setting == old @setting
+  claim if not old @is_muted { self == old self }
+  claim if old @is_muted { @is_starting((old self).gain(), @setting, :ramp, length) }
   claim never allocates
 
   if not @is_muted { return }
@@ -113,6 +130,32 @@ pub spec fn SmoothFader.gain_after(self, count: Int) -> Gain {
   @move.gain_at(min(@move.played + count, Int(@move.length)))
 }
 
+// Whether all of this move lies ahead of the fader.
+spec fn SmoothFader.is_starting(
+  self,
+  start: Gain,
+  target: Fader,
+  shape: Shape,
+  length: u32,
+) -> Bool {
+  @samples_left() == length and every k: Size {
+    @gain_after(k).bits == gain_in_move(start, target, shape, length, k)
+  }
+}
+
+// The gain that a move should have after k samples.
+spec fn gain_in_move(start: Gain, target: Fader, shape: Shape, length: u32, k: Size) -> Int {
+  (from, to) = (Int(start.bits), Int(target.gain().bits))
+  if k >= length { return to }
+  if k == 0 { return from }
+  if shape is :ramp { return from + nearest((to - from) * k, length) }
+
+  first = if from == 0 { -96 << 16 } else { Int(start.to_decibels().bits) }
+  last = if target.step == 0 { -96 << 16 } else { Int(target.level().bits) }
+  level = Decibels { bits: i32(first + nearest((last - first) * k, length)) }
+  Int(level.to_gain().bits).clamp(min(from, to), max(from, to))
+}
+
 type Move {
   start: Gain,
   target: Fader,
@@ -163,6 +206,7 @@ inline fn interpolate(first: Int, last: Int, k: Int, length: u32) -> Int {
   // A fader's gains and levels are this small, so even the longest move needs only 64 bits.
   require -1 << 26 <= first <= 1 << 26, -1 << 26 <= last <= 1 << 26
   require 0 <= k < length
+  claim result == first + nearest((last - first) * k, length)
   claim min(first, last) <= result <= max(first, last)
 
   first + ((last - first) * k + length / 2).floor_div(length)

@@ -1,7 +1,7 @@
 // Laws that relate several calls.
 
 import ./base2
-import ./decibels { Decibels, Fader, FullScale, Gain, Number, Step, top_step }
+import ./decibels { Decibels, Fader, FullScale, Gain, Number, SmoothFader, Step, top_step }
 import ./proofs/same_as_plain
 import ./sweep/plain
 
@@ -121,4 +121,55 @@ pub proof fn only_the_faintest_levels_have_zero_gain(level: Decibels) {
 // A level saturates only if its gain is over 256, which is at 3,156,528.3 units.
 pub proof fn only_the_loudest_levels_saturate(level: Decibels) {
   claim (level.to_gain().bits == 0xffff_ffff) == (level.bits > 3_156_528)
+}
+
+// Cutting a block in two changes no sample, and leaves the fader just the same. So nor does any
+// other way of cutting it.
+pub fn a_cut_changes_no_sample(fader: SmoothFader, samples: [i32], at: Size) -> Bool {
+  require at <= samples.size
+  claim result
+
+  var whole = copy fader, as_one = copy samples
+  whole.play(edit as_one)
+  var cut = copy fader, as_two = copy samples
+  cut.play(edit as_two[..at])
+  cut.play(edit as_two[at..])
+  cut == whole and as_two == as_one
+}
+
+// The same goes for a block of gains.
+pub fn a_cut_changes_no_gain(fader: SmoothFader, room: [Gain], at: Size) -> Bool {
+  require at <= room.size
+  claim result
+
+  var whole = copy fader, as_one = copy room
+  whole.fill_gains(edit as_one)
+  var cut = copy fader, as_two = copy room
+  cut.fill_gains(edit as_two[..at])
+  cut.fill_gains(edit as_two[at..])
+  cut == whole and as_two == as_one
+}
+
+// The gain that a smooth fader is heading for, going by what it reports.
+spec fn goal(fader: SmoothFader) -> Int {
+  if fader.is_muted { 0 } else { fader.setting.gain().bits }
+}
+
+// A fader counts its samples down, and from the last one on it has exactly its target's gain.
+pub proof fn a_move_lands_on_time(fader: SmoothFader, count: Size) {
+  claim fader.after(count).samples_left() == max(fader.samples_left() - count, 0)
+  claim fader.after(count).gain() == fader.gain_after(count)
+  claim if count >= fader.samples_left() { fader.gain_after(count).bits == goal(fader) }
+}
+
+// Each gain lies between any earlier one and the target's.
+pub proof fn a_move_never_turns_back_or_overshoots(fader: SmoothFader, sooner: Size, later: Size) {
+  require sooner <= later
+
+  spec before = fader.gain_after(sooner).bits
+  spec after = fader.gain_after(later).bits
+
+  claim before <= after <= goal(fader) or before >= after >= goal(fader)
+
+  decibels.keeps_its_direction(fader, sooner, later)
 }

@@ -18,7 +18,7 @@ fn main() {
 }
 ```
 
-demo/ is a four-channel desk that plays tones and prints its meters. To run it: `stet build demo/main.stet -o tmp/demo && tmp/demo`.
+demo/ is a four-channel desk that plays tones through smooth faders, and prints its meters as they move, fade and mute. To run it: `stet build demo/main.stet -o tmp/demo && tmp/demo`.
 
 ## Formats
 | Type | Field | Range |
@@ -45,6 +45,44 @@ A result that's too large saturates. A gain's unit is 2^-24, so very small gains
 
 That limits a meter on 32-bit audio, since `from_ratio` rounds a peak to a gain. Against a full scale of 2^31, peaks of 1 to 63 read as silence, 64 reads 6 dB high, and one at -120 dB can be 0.26 dB out. With a full scale of 2^15 or 2^23, nothing is rounded.
 
+## The smooth fader
+A gain that jumps makes a click. A `SmoothFader` changes its gain a sample at a time:
+
+```stet
+import audio/decibels { Decibels, Fader, SmoothFader }
+
+fn main() {
+  var fader = SmoothFader(Fader.nearest(Decibels(0)))
+
+  // Lengths are in samples. These are tiny, so that you can see each one.
+  fader.move_to(Fader.nearest(Decibels(-60)), :fade, 3)
+  var block = [i32(20_000); 4]
+  fader.play(edit block)
+  Console.print("{block}")  // [2000, 200, 20, 20]
+
+  fader.mute(4)
+  block.fill(20_000)
+  fader.play(edit block)
+  Console.print("{block}")  // [15, 10, 5, 0]
+}
+```
+
+| Call | What it does |
+|-|-|
+| `SmoothFader(setting)` | Starts at rest at a `Fader`'s step, unmuted. |
+| `move_to(target, shape, length)` | Moves to a `Fader`'s step, as a `:ramp` or a `:fade`. While it's muted, this changes only the setting. |
+| `mute(length)`, `unmute(length)` | Ramp to zero gain, or back to the setting's. Neither changes a fader that's already that way. |
+| `play(edit samples)` | Scales each i32 of a block by its own gain, as `apply` does. |
+| `fill_gains(edit gains)` | Fills a block with those gains instead, so that one fader can drive a stereo pair. |
+| `setting`, `is_muted` | What was last asked for, even if the gain hasn't got there. |
+| `gain()`, `samples_left()` | The gain of the last sample, or of where it rests, and how much of its move remains. |
+
+Only `play` and `fill_gains` pass time, and their blocks can be any size. A move starts from the present gain, and replaces any that's under way. Its length N is a u32. Sample N and all later ones have exactly the target's gain, and with N = 0 it rests there at once. Before that, at sample k, counting from 1:
+- A **ramp** is straight in gain, for hiding clicks: start + (target - start) × k / N. The demo's take 480 samples, or 10 ms.
+- A **fade** is even in decibels, for the ear. Its level is first + (last - first) × k / N, from the starting gain's level to the target's, and silence counts as -96 dB. Its gain is that level's, held between the starting and target gains.
+
+Each formula is rounded once, to the nearest unit, with ties going up.
+
 ## Speed
 Ten million conversions on one core of a Xeon with AVX-512, from bench/main.stet:
 
@@ -56,6 +94,16 @@ Ten million conversions on one core of a Xeon with AVX-512, from bench/main.stet
 load/main.stet plays ten minutes of a 64-channel desk in about 5 s, or 9 s without AVX-512. The fader's gains are worked out by the build, and take 4 KB.
 
 A plain loop is that fast because the conversions have no branches, so the compiler turns the loop into vector code. Silence therefore takes as long as any other value. A conversion by itself takes 30 to 50 ns, so if your loop converts through a helper of your own, mark the helper `inline`.
+
+Ten million samples through a smooth fader's `play`, on the same machine:
+
+| | In blocks of 480 | One at a time |
+|-|-:|-:|
+| At rest | 0.006 s | 0.1 s |
+| In a ramp | 0.065 s | 0.17 s |
+| In a fade | 0.6 s | 0.75 s |
+
+`fill_gains` takes about as long. Only a fader at rest uses vector code, so each sample of a fade costs a division and a conversion by itself.
 
 These times are for native builds. For a browser, build as Wasm. A JavaScript build takes about 5 µs for each conversion.
 
@@ -72,6 +120,9 @@ These times are for native builds. For a browser, build as Wasm. A JavaScript bu
 - `Decibels(number)` gives the nearest level that fits. `number()` gives the nearest number, or the higher one in a tie, for every level but silence. A number strictly between ±32,768 reads back as it was written.
 - Both conversions give exactly the answers of the plain version in sweep/plain.stet. That shows that tuning changed nothing, and not that the answers are accurate.
 - Converting a slice gives exactly what converting its items does.
+- A smooth fader's moves, mutes and unmutes have exactly the gains that are given above. `play` applies each to its own sample, and `fill_gains` gives the same ones.
+- Cutting a block in two changes no sample or gain, and leaves the smooth fader just the same.
+- A move never turns back or overshoots, and has exactly its target's gain from its last sample on. A muted fader's target is zero, whatever moves are asked for. For a fade to off from below -96 dB, this rests on the build, which tries each such gain.
 - No call of the package panics, given slices of the same size, a step that's in range and a full scale above zero. Nor does the demo's `mix`, so its bus never overflows.
 - Apart from printing, no call of the package allocates, and nor does the demo's `mix`. That's checked for native code that's built here, and not again in your program or for JavaScript.
 
@@ -84,9 +135,10 @@ Those three conditions on a call are tested as your program runs, wherever its b
 - The two error bounds. test/sweep.sh checks all 2^32 gains and all 2^32 levels against double-precision floating point.
 - That the built vector code gives the right answers.
   - The sweep converts every input both as a slice and in a caller's plain loop, with the widest vectors that the machine has. slow/sweep-no-avx512.sh does the same without AVX-512, and has to be run by hand.
-  - test/edges.sh mixes extreme and random values in blocks of up to 100, with and without AVX-512. It also covers loops over `apply` and `from_ratio`.
+  - test/edges.sh mixes extreme and random values in blocks of up to 100, with and without AVX-512. It also covers loops over `apply` and `from_ratio`, and gives random requests to the smooth fader and to the plain one in sweep/plain_fader.stet.
   - The gate only runs the testing machine's own code, and so far that has been x86-64 with AVX2 or AVX-512. The sweep has also passed once, by hand, on the code for x86-64 without AVX2, and so have `stet test --wasm` and `stet test --js`. The code for arm64 has never been run.
-- The speed. test/speed.sh allows ten million conversions 3 s. test/vectors.sh reads the x86-64 machine code of the slice forms and of some typical callers' loops, and fails if one isn't vector code. It wouldn't notice vector code that had become slower.
+- The speed. test/speed.sh allows 3 s for ten million conversions, or ten million samples of a smooth fader. test/vectors.sh reads the x86-64 machine code of the slice forms and of some typical callers' loops, and fails if one isn't vector code. It wouldn't notice vector code that had become slower.
 - That the package uses no floating point. test/integers.sh searches its source.
 - Printing, including its ties.
 - What the demo's desk plays and shows.
+- That the examples above print what their comments say. test/readme.sh runs them.

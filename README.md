@@ -142,3 +142,4 @@ Those three conditions on a call are tested as your program runs, wherever its b
 - Printing, including its ties.
 - What the demo's desk plays and shows.
 - That the examples above print what their comments say. test/readme.sh runs them.
+- That a program which adds the package can prove that its own callback, with a smooth fader, never panics or allocates. test/callback.sh tries one.

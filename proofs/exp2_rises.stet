@@ -85,7 +85,8 @@ proof fn first_difference(mantissa: u32, a: Drop, b: Drop, k: Int) {
 }
 
 pub proof fn power_rises(low: Int, high: Int) {
-  require low <= high
+  // When a program that adds the package proves this again, its Ints have no limits of their own.
+  require Int.min_value() <= low <= high <= Int.max_value()
   claim power(low) <= power(high)
 
   spec a = drop_of(high)

@@ -1,7 +1,7 @@
 # Notes
 
 ## Open questions
-None.
+- **What should a nudge do with a fader that's off?** Its ticket doesn't say. By rule 4, it stays off, it doesn't limit the group, and a move to off that's under way carries on. A group whose faders are all off goes nowhere, so it reports zero, as an empty one does.
 
 ## Rules that must always hold
 1. **The numbers are right.** Every conversion is within the error that README.md states of a slower and more precise calculation.
@@ -9,12 +9,13 @@ None.
 3. **Raising a fader never lowers its gain,** and a louder signal never reads lower on a meter.
 4. **Off is off.** Zero gain means silence, silence means zero gain, and no boost brings either back.
 5. **Too loud stays loud.** A value that's too large to represent saturates. It never wraps around or panics.
-6. **It's safe in an audio callback.** No conversion or smooth fader allocates or panics. Ten million conversions take a few seconds at most, and so do ten million samples of a ramp or a fade. The limit on time is for native builds only.
+6. **It's safe in an audio callback.** No conversion or smooth fader allocates or panics, and nor does a nudge of any amount. Ten million conversions take a few seconds at most, and so do ten million samples of a ramp or a fade. The limit on time is for native builds only.
 7. **Integers alone.** The package uses no floating point.
 8. **A bit at a time.** No table stands in for the logarithm's squarings or the exponential's multiplications. The fader's table of gains is fine.
 9. **Blocks don't matter.** How the audio is cut into blocks never changes a smooth fader's samples, given the same requests at the same samples.
 10. **A move goes straight there.** It starts from the present gain, never turns back or overshoots, and lands exactly on its target, on time.
 11. **Muted stays muted.** No move raises a muted fader's gain, or holds up its ramp to zero.
+12. **A nudge keeps the group's balance,** and never goes further than was asked or the other way.
 
 ## Other rules that a user would notice
 - A tie rounds up, toward plus infinity: half gain turns a sample of 3 into 2, and -3 into -1. Printing is the exception, and rounds a tie away from zero.
@@ -29,5 +30,8 @@ None.
 - Sample k of a fade has the level first + (last - first) × k / N, rounded once, from the starting gain's level to the target step's. Silence at either end counts as -96 dB, but a level that's merely below -96 dB counts as itself. The gain is that level's, held between the starting and target gains.
 - A move's direction comes from the present gain, and not from the last step. So one that cuts a fall short still falls, if its step is above the old target but below the present gain.
 - Muting is a ramp to zero that keeps the step, and unmuting is a ramp to the step's gain. Each replaces any move, and counts from the moment it's asked. A move that's asked for while muted changes only the step. Muting a muted fader, or unmuting an unmuted one, changes nothing.
+- A nudge counts in tenths of a decibel from each fader's step, and the whole group stops when any fader, muted or not, reaches +12 dB or -96 dB. So it never turns one off. It reports how far the group went, and if that's zero, nothing changes.
+- A nudged fader ramps to its new step over the nudge's length. If its move has more samples left than that, the new move has the old one's shape and takes those samples. That goes for a long ramp or unmute, as well as a fade.
+- A nudge's balance and direction are those of the steps. The gains match them once every move has landed.
 - The demo's ordinary moves, mutes and unmutes are ramps of 480 samples.
 - The demo's meters come after their faders, and fall by 20 dB a second until they reach -96 dB. Its output clips at 24 bits, and the master's meter reads the level before that. An overload too small to move that meter off 0 dB, which is 7 in 2^23, doesn't light CLIP.

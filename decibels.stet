@@ -10,7 +10,7 @@ must not panic
 
 import ./base2 { lanes }
 
-part arithmetic, blocks, fader, smooth, proofs/moves_keep_direction
+part arithmetic, blocks, fader, nudge, smooth, proofs/moves_keep_direction
 
 const gain_fraction_bits = 24
 const level_fraction_bits = 16

@@ -1,0 +1,148 @@
+import ./decibels { Decibels, Fader, Number, SmoothFader, nudge }
+
+const off: Fader = Fader { step: 0 }
+
+fn mark(number: Number) -> Fader { Fader.nearest(Decibels(number)) }
+
+fn group_at(marks: [Number]) -> List<SmoothFader> { marks.map(number => SmoothFader(mark(number))) }
+
+fn rests_at(group: [SmoothFader], marks: [Number]) -> Bool {
+  group.map(fader => fader.setting) == marks.map(mark)
+    and group.all(fader => fader.samples_left() == 0 and fader.gain() == fader.setting.gain())
+}
+
+fn play(edit fader: SmoothFader, size: Size) -> List<i32> {
+  var samples = List.filled(size, i32(20_000))
+  fader.play(edit samples)
+  samples
+}
+
+test "a nudge ramps each fader by the same amount" {
+  var group = group_at([0, -6, -20])
+  expect nudge(edit group, -60, 2) == -60
+  expect group.map(fader => fader.setting) == [mark(-6), mark(-12), mark(-26)]
+  expect play(edit group[0], 3) == [15_012, 10_024, 10_024]
+  expect play(edit group[2], 3) == [1501, 1002, 1002]
+}
+
+test "the group stops when its loudest fader reaches +12 dB" {
+  var group = group_at([10, 0, -6])
+  expect nudge(edit group, 50, 0) == 20
+  expect rests_at(group, [12, 2, -4])
+  expect nudge(edit group, 10, 0) == 0
+  expect nudge(edit group, -20, 0) == -20
+  expect rests_at(group, [10, 0, -6])
+}
+
+test "the group stops when its quietest fader reaches -96 dB" {
+  var group = group_at([-90, 0])
+  expect nudge(edit group, -100, 0) == -60
+  expect rests_at(group, [-96, -6])
+  expect nudge(edit group, -1, 0) == 0
+  expect nudge(edit group, 1_000_000_000, 0) == 180
+  expect rests_at(group, [-78, 12])
+}
+
+test "the largest amounts take a fader from one end to the other" {
+  var group = group_at([12])
+  expect nudge(edit group, Int.min_value(), 0) == -1080
+  expect nudge(edit group, Int.max_value(), u32.max_value()) == 1080
+  expect group[0].setting == mark(12) and group[0].samples_left() == u32.max_value()
+}
+
+test "a group with a fader at each end can't move" (tenths: Int, length: u32) {
+  var group = group_at([12, 0, -96])
+  expect nudge(edit group, tenths, length) == 0
+  expect rests_at(group, [12, 0, -96])
+}
+
+test "quick nudges add up" {
+  var group = group_at([0])
+  expect nudge(edit group, -30, 4) == -30
+  expect play(edit group[0], 2) == [18_540, 17_079]
+  expect nudge(edit group, -30, 2) == -30
+  expect group[0].setting == mark(-6)
+  expect play(edit group[0], 3) == [13_552, 10_024, 10_024]
+}
+
+test "a muted fader limits the group, and only its step changes" {
+  var group = group_at([0, 11])
+  group[1].mute(0)
+  expect nudge(edit group, 30, 2) == 10
+  expect play(edit group[0], 2) == [21_220, 22_440]
+  expect play(edit group[1], 2) == [0, 0]
+  group[1].unmute(0)
+  expect play(edit group[1], 1) == [79_621]
+}
+
+test "a nudge doesn't hold up a mute" (length: u32) {
+  var group = group_at([0])
+  group[0].mute(4)
+  expect play(edit group[0], 2) == [15_000, 10_000]
+  expect nudge(edit group, 30, length) == 30
+  expect play(edit group[0], 3) == [5000, 0, 0]
+}
+
+// Returns one fader, which has two samples left of its fade to -60 dB.
+fn fading_group() -> List<SmoothFader> {
+  var group = group_at([0])
+  group[0].move_to(mark(-60), :fade, 3)
+  expect play(edit group[0], 1) == [2000]
+  group
+}
+
+test "a nudge doesn't cut a longer fade short" {
+  var group = fading_group()
+  expect nudge(edit group, 200, each(1, 0)) == 200
+  expect group[0].setting == mark(-40)
+  expect play(edit group[0], 3) == [632, 200, 200]
+}
+
+test "a nudge that's as long as the rest of a fade is a ramp" {
+  var group = fading_group()
+  expect nudge(edit group, 200, 2) == 200
+  expect play(edit group[0], 3) == [1100, 200, 200]
+}
+
+test "a longer ramp keeps its time too, and doesn't slow the other faders" {
+  var group = group_at([0, 0])
+  group[0].mute(0)
+  group[0].unmute(4)
+  expect nudge(edit group, -60, 2) == -60
+  expect play(edit group[0], 4) == [2506, 5012, 7518, 10_024]
+  expect play(edit group[1], 2) == [15_012, 10_024]
+}
+
+test "a nudge of zero lets a move carry on" {
+  var group = fading_group()
+  expect nudge(edit group, 0, 100) == 0
+  expect play(edit group[0], 3) == [200, 20, 20]
+}
+
+test "a nudge that has no room lets a move carry on" {
+  var group = fading_group() + group_at([12])
+  expect nudge(edit group, 30, 100) == 0
+  expect play(edit group[0], 3) == [200, 20, 20]
+}
+
+test "a fader that's off stays off, and doesn't limit the group" {
+  var group = [SmoothFader(off), SmoothFader(mark(0))]
+  tenths = each(30, -30)
+  expect nudge(edit group, tenths, 2) == tenths
+  expect group[0] == SmoothFader(off) and group[1].setting == mark(0).moved(tenths)
+}
+
+test "a fade to off carries on through a nudge" (length: u32) {
+  var group = group_at([0, 0])
+  group[0].move_to(off, :fade, 4)
+  expect play(edit group[0], 1) == [1262]
+  expect nudge(edit group, 30, length) == 30
+  expect play(edit group[0], 3) == [80, 5, 0]
+}
+
+test "a group that's empty, or all off, reports zero" {
+  before = List.filled(each(0, 2), SmoothFader(off))
+  var group = copy before
+  expect nudge(edit group, each(30, -30), 2) == 0
+  expect group == before
+}

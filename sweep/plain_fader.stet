@@ -29,6 +29,28 @@ pub fn PlainFader.set_muted(edit self, is_muted: Bool, length: Int) {
   @is_muted = is_muted
 }
 
+// Goes a tenth of a decibel at a time, for as long as every fader that's on can follow.
+pub fn nudge(edit group: [PlainFader], tenths: Int, length: Int) -> Int {
+  marks = group.filter(fader => fader.step != 0).map(fader => fader.step - 961)
+  var went = 0
+  while went != tenths and not marks.is_empty() {
+    next = went + tenths.sign()
+    if marks.any(mark => mark + next > 120 or mark + next < -960) { break }
+    went = next
+  }
+
+  for edit fader in group {
+    if went == 0 or fader.step == 0 { continue }
+    if fader.left > length {
+      fader.move_to(fader.step + went, fader.is_fade, fader.left)
+    } else {
+      fader.move_to(fader.step + went, is_fade: false, length)
+    }
+  }
+
+  went
+}
+
 fn PlainFader.set_off(edit self, target_step: Int, is_fade: Bool, length: Int) {
   self = PlainFader { ..self, start: @gain, target_step, is_fade, length, left: length }
   if length == 0 { @gain = gain_of_step(target_step) }

@@ -1,6 +1,6 @@
 #!/bin/sh
 # Built loops and slices are right at the ends of each range, in any lane, with and without AVX-512.
-# So is the smooth fader.
+# So are the smooth fader and the nudge.
 set -e
 stet build sweep/edges.stet -o tmp/edges
 tmp/edges

@@ -1,4 +1,6 @@
 // Moves a group of smooth faders by the same number of steps, so that they keep their balance.
+//
+// The claims spell out the marks, so that they don't share a mistaken constant with the code.
 
 part of decibels
 
@@ -6,17 +8,33 @@ part of decibels
 // how far it went. They all stop when one reaches +12 dB or -96 dB. Each ramps to its new step in
 // `length` samples, unless a longer move is under way. A fader that's off is left as it is.
 pub fn nudge(edit group: [SmoothFader], tenths: Int, length: u32) -> Int {
+  claim is_as_far_as_allowed(old group, tenths, result)
+  claim every i in 0..group.size { group[i].is_nudged_from((old group)[i], result, length) }
+  claim never allocates
+
   steps = allowed_steps(group, tenths)
   if steps == 0 { return 0 }
-  for edit fader in group { fader.nudge(steps, length) }
+  for i in 0..group.size {
+    invariant every j in 0..i { group[j].is_nudged_from((old group)[j], steps, length) }
+    invariant every j in i..group.size { group[j] == (old group)[j] }
+
+    group[i].nudge(steps, length)
+  }
+
   steps
 }
 
 // Returns as much of the amount as every fader that's on has room for, or 0 if none is on. A step
 // is a tenth of a decibel.
 fn allowed_steps(group: [SmoothFader], tenths: Int) -> Int {
+  claim is_as_far_as_allowed(group, tenths, result)
+
   var steps = tenths, is_any_on = false
-  for fader in group {
+  for at, fader in group {
+    invariant is_as_far_as_allowed(group[..at], tenths, if is_any_on { steps } else { 0 })
+    invariant is_any_on == group[..at].any(earlier => earlier.setting.step > 0)
+    invariant is_any_on or steps == tenths
+
     step = fader.setting.step
     if step == 0 { continue }
     steps = steps.clamp(1 - step, top_step - step)
@@ -33,4 +51,26 @@ fn SmoothFader.nudge(edit self, steps: Int, length: u32) {
   left = @samples_left()
   shape: Shape = if left > length { @move.shape } else { :ramp }
   @move_to(@setting.moved(steps), shape, max(left, length))
+}
+
+// Whether this is how far the group should go.
+spec fn is_as_far_as_allowed(group: [SmoothFader], tenths: Int, went: Int) -> Bool {
+  if group.all(fader => fader.setting.step == 0) { return went == 0 }
+
+  end = if tenths > 0 { 1081 } else { 1 }
+  all_fit = every fader in group {
+    if fader.setting.step > 0 { 1 <= fader.setting.step + went <= 1081 }
+  }
+
+  is_at_end = any fader in group { fader.setting.step > 0 and fader.setting.step + went == end }
+  min(tenths, 0) <= went <= max(tenths, 0) and all_fit and (went == tenths or is_at_end)
+}
+
+// Whether this is what a fader should become when its group goes that far.
+spec fn SmoothFader.is_nudged_from(self, before: SmoothFader, went: Int, length: u32) -> Bool {
+  if went == 0 or before.setting.step == 0 { return self == before }
+  if @setting.step != before.setting.step + went or @is_muted != before.is_muted { return false }
+  if @is_muted { return @move == before.move }
+  if before.samples_left() <= length { return @is_starting(before.gain(), @setting, :ramp, length) }
+  @is_starting(before.gain(), @setting, before.move.shape, before.samples_left())
 }

@@ -173,3 +173,40 @@ pub proof fn a_move_never_turns_back_or_overshoots(fader: SmoothFader, sooner: S
 
   decibels.keeps_its_direction(fader, sooner, later)
 }
+
+// Any two faders that are on stay on, and stay as far apart in level, to within a level's rounding.
+pub fn a_nudge_keeps_the_balance(
+  group: [SmoothFader],
+  tenths: Int,
+  length: u32,
+  a: Size,
+  b: Size,
+) -> Bool {
+  require a < group.size, b < group.size
+  require group[a].setting.step > 0, group[b].setting.step > 0
+  claim result
+
+  var nudged = copy group
+  _ = decibels.nudge(edit nudged, tenths, length)
+  (level_above(nudged[a], nudged[b]) - level_above(group[a], group[b])).abs() <= 1
+}
+
+fn level_above(fader: SmoothFader, other: SmoothFader) -> Int {
+  Int(fader.setting.level().bits) - other.setting.level().bits
+}
+
+// No fader goes further than was asked or the other way, and none is turned on or off.
+pub fn a_nudge_does_no_more_than_was_asked(
+  group: [SmoothFader],
+  tenths: Int,
+  length: u32,
+  at: Size,
+) -> Bool {
+  require at < group.size
+  claim result
+
+  var nudged = copy group
+  _ = decibels.nudge(edit nudged, tenths, length)
+  (before, after) = (group[at].setting.step, nudged[at].setting.step)
+  min(tenths, 0) <= after - before <= max(tenths, 0) and (after == 0) == (before == 0)
+}

@@ -10,7 +10,7 @@ stet new . tool empty
 stet add "$package" audio/decibels
 rm -f src/*.tests
 cat > src/main.stet <<'END'
-import audio/decibels { Fader, Gain, Shape, SmoothFader }
+import audio/decibels { Fader, Gain, Shape, SmoothFader, nudge }
 
 pub fn callback(edit fader: SmoothFader, edit samples: [i32], to: Fader, shape: Shape, n: u32) {
   claim never panics
@@ -24,9 +24,30 @@ pub fn callback(edit fader: SmoothFader, edit samples: [i32], to: Fader, shape: 
   fader.unmute(n)
 }
 
+pub fn nudge_in_callback(edit group: [SmoothFader], tenths: Int, n: u32) -> Int {
+  claim never panics
+  claim never allocates
+
+  nudge(edit group, tenths, n)
+}
+
+// Faders that aren't side by side can go through an array.
+pub fn nudge_pair(edit kick: SmoothFader, edit snare: SmoothFader, tenths: Int, n: u32) {
+  claim never panics
+  claim never allocates
+
+  var pair = [kick, snare]
+  _ = nudge(edit pair, tenths, n)
+  kick = pair[0]
+  snare = pair[1]
+}
+
 fn main() {
   var fader = SmoothFader(Fader { step: 0 }), samples = [i32(1); 8]
   callback(edit fader, edit samples, Fader { step: 1 }, :fade, 100)
+  var group = [fader; 8]
+  _ = nudge_in_callback(edit group, 20, 100)
+  nudge_pair(edit fader, edit group[3], 20, 100)
 }
 END
 stet prove --thorough

@@ -83,6 +83,31 @@ Only `play` and `fill_gains` pass time, and their blocks can be any size. A move
 
 Each formula is rounded once, to the nearest unit, with ties going up.
 
+## Nudging a group
+`nudge(edit group, tenths, length)` makes a slice of smooth faders louder by some tenths of a decibel, or quieter if they're negative, and keeps their balance. It returns how far the group went, in tenths.
+
+```stet
+import audio/decibels { Decibels, Fader, SmoothFader, nudge }
+
+fn main() {
+  var drums = [SmoothFader(Fader.nearest(Decibels(10))), SmoothFader(Fader.nearest(Decibels(-6)))]
+
+  // Ask for 5 dB more, over 480 samples. The first fader only has room for 2 dB.
+  went = nudge(edit drums, 50, 480)
+  Console.print("{went}")  // 20
+  Console.print("{drums[0].setting.level()}, {drums[1].setting.level()}")  // +12.00 dB, -4.00 dB
+}
+```
+
+- The amount is any Int. It counts from each fader's `setting`, so quick nudges add up.
+- The whole group stops when one fader reaches +12 dB or -96 dB, so a nudge never turns a fader off.
+- Each fader ramps to its new step in `length` samples. But if its move has more samples left than that, its new move has the old one's shape and takes those samples. So the settings keep their balance at once, and the gains have it when every move has landed.
+- A muted fader is nudged with the rest, and can limit the group. Only its setting changes.
+- A fader whose setting is off is left as it is, even if it's still on its way there, and doesn't limit the group.
+- If the result is zero, nothing changes, and moves under way carry on. A group that's empty, or all off, gives zero.
+
+For some of a desk's faders, pass a part of their array, as in `edit faders[8..16]`. If they aren't side by side, copy them into an array, nudge that and copy them back, which allocates nothing.
+
 ## Speed
 Ten million conversions on one core of a Xeon with AVX-512, from bench/main.stet:
 
@@ -123,6 +148,8 @@ These times are for native builds. For a browser, build as Wasm. A JavaScript bu
 - A smooth fader's moves, mutes and unmutes have exactly the gains that are given above. `play` applies each to its own sample, and `fill_gains` gives the same ones.
 - Cutting a block in two changes no sample or gain, and leaves the smooth fader just the same.
 - A move never turns back or overshoots, and has exactly its target's gain from its last sample on. A muted fader's target is zero, whatever moves are asked for. For a fade to off from below -96 dB, this rests on the build, which tries each such gain.
+- A nudge moves the setting of every fader that's on by just what it reports, which is never further than was asked or the other way. It only stops short if that puts a fader on +12 dB going up or -96 dB going down, or if no fader is on. The difference between two such settings' levels changes by one unit at most.
+- Each nudged fader has exactly the move that's given above. One that's muted keeps its move, one that's off is unchanged, and a nudge that reports zero changes nothing.
 - No call of the package panics, given slices of the same size, a step that's in range and a full scale above zero. Nor does the demo's `mix`, so its bus never overflows.
 - Apart from printing, no call of the package allocates, and nor does the demo's `mix`. That's checked for native code that's built here, and not again in your program or for JavaScript.
 
@@ -135,11 +162,11 @@ Those three conditions on a call are tested as your program runs, wherever its b
 - The two error bounds. test/sweep.sh checks all 2^32 gains and all 2^32 levels against double-precision floating point.
 - That the built vector code gives the right answers.
   - The sweep converts every input both as a slice and in a caller's plain loop, with the widest vectors that the machine has. slow/sweep-no-avx512.sh does the same without AVX-512, and has to be run by hand.
-  - test/edges.sh mixes extreme and random values in blocks of up to 100, with and without AVX-512. It also covers loops over `apply` and `from_ratio`, and gives random requests to the smooth fader and to the plain one in sweep/plain_fader.stet.
+  - test/edges.sh mixes extreme and random values in blocks of up to 100, with and without AVX-512. It also covers loops over `apply` and `from_ratio`, and gives random requests and nudges to smooth faders and to the plain ones in sweep/plain_fader.stet.
   - The gate only runs the testing machine's own code, and so far that has been x86-64 with AVX2 or AVX-512. The sweep has also passed once, by hand, on the code for x86-64 without AVX2, and so have `stet test --wasm` and `stet test --js`. The code for arm64 has never been run.
 - The speed. test/speed.sh allows 3 s for ten million conversions, or ten million samples of a smooth fader. test/vectors.sh reads the x86-64 machine code of the slice forms and of some typical callers' loops, and fails if one isn't vector code. It wouldn't notice vector code that had become slower.
 - That the package uses no floating point. test/integers.sh searches its source.
 - Printing, including its ties.
 - What the demo's desk plays and shows.
 - That the examples above print what their comments say. test/readme.sh runs them.
-- That a program which adds the package can prove that its own callback, with a smooth fader, never panics or allocates. test/callback.sh tries one.
+- That a program which adds the package can prove that its own callback, with smooth faders and nudges, never panics or allocates. test/callback.sh tries one.

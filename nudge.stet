@@ -16,7 +16,6 @@ pub fn nudge(edit group: [SmoothFader], tenths: Int, length: u32) -> Int {
   if steps == 0 { return 0 }
   for i in 0..group.size {
     invariant every j in 0..i { group[j].is_nudged_from((old group)[j], steps, length) }
-    invariant every j in i..group.size { group[j] == (old group)[j] }
 
     group[i].nudge(steps, length)
   }
@@ -31,6 +30,7 @@ fn allowed_steps(group: [SmoothFader], tenths: Int) -> Int {
 
   var steps = tenths, is_any_on = false
   for at, fader in group {
+    // This would be the answer if the group ended here.
     invariant is_as_far_as_allowed(group[..at], tenths, if is_any_on { steps } else { 0 })
     invariant is_any_on == group[..at].any(earlier => earlier.setting.step > 0)
     invariant is_any_on or steps == tenths

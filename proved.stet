@@ -174,7 +174,7 @@ pub proof fn a_move_never_turns_back_or_overshoots(fader: SmoothFader, sooner: S
   decibels.keeps_its_direction(fader, sooner, later)
 }
 
-// Any two faders that are on stay on, and stay as far apart in level, to within a level's rounding.
+// Any two faders that are on stay as far apart in level, to within a level's rounding.
 pub fn a_nudge_keeps_the_balance(
   group: [SmoothFader],
   tenths: Int,

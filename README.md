@@ -133,30 +133,47 @@ Ten million samples through a smooth fader's `play`, on the same machine:
 These times are for native builds. For a browser, build as Wasm. A JavaScript build takes about 5 µs for each conversion.
 
 ## What's proved
-- Every fader step, converted to a gain and back, rounds to the same step. This rests on the build, which tries each step.
-- Each fader step has more gain than those below it, and only off has zero gain. None has a gain of 4 or more.
+The proofs are about the source. The machine code that a build makes of it is only tested. So is the accuracy of the two conversions, which faders, fades and meters all rely on.
+
+Conversions and meters:
 - Raising any level never lowers its gain. A higher gain never reads as a lower level, and nor does a louder peak through `from_ratio`.
-- Each fader step has the level nearest to its mark, and its gain is exactly what converting that level gives.
-- `Fader.nearest` gives the nearest step, or the higher one in a tie. It's never more than half a step louder than was asked, nor that much quieter between -96 dB and +12 dB, to the nearest unit. `moved` stops at the ends.
-- Zero gain, and no other, converts to silence. Silence converts to zero gain, which turns every sample into 0.
-- A level converts to zero gain exactly when its true gain is under half a unit.
-- A fader at 0 dB leaves every sample as it is, and a peak at full scale reads exactly 0 dB.
-- Every level above that of a gain of 256 converts to `max_gain`, and no other does. `apply`, `times`, `from_ratio` and `plus` give the nearest answer that fits, so they never wrap. `plus` keeps silence silent.
-- `Decibels(number)` gives the nearest level that fits. `number()` gives the nearest number, or the higher one in a tie, for every level but silence. A number strictly between ±32,768 reads back as it was written.
-- Both conversions give exactly the answers of the plain version in sweep/plain.stet. That shows that tuning changed nothing, and not that the answers are accurate.
+- Zero gain, and no other, converts to silence. It turns every sample into 0.
+- Silence and the levels below -150.515 dB convert to zero gain, and no others do.
+- The levels above +48.1648 dB convert to `max_gain`, and no others do.
+- A peak at full scale reads exactly 0 dB.
 - Converting a slice gives exactly what converting its items does.
-- A smooth fader's moves, mutes and unmutes have exactly the gains that are given above. `play` applies each to its own sample, and `fill_gains` gives the same ones.
-- Cutting a block in two changes no sample or gain, and leaves the smooth fader just the same.
-- A move never turns back or overshoots, and has exactly its target's gain from its last sample on. A muted fader's target is zero, whatever moves are asked for. For a fade to off from below -96 dB, this rests on the build, which tries each such gain.
-- A nudge moves the setting of every fader that's on by just what it reports, which is never further than was asked or the other way. It only stops short if that puts a fader on +12 dB going up or -96 dB going down, or if no fader is on. The difference between two such settings' levels changes by one unit at most.
-- Each nudged fader has exactly the move that's given above. One that's muted keeps its move, one that's off is unchanged, and a nudge that reports zero changes nothing.
+- Tuning has changed no answer: both conversions match the plain version in sweep/plain.stet exactly.
+
+Arithmetic:
+- `apply`, `times`, `from_ratio`, `plus` and `Decibels(number)` give the nearest answer that fits, so they never wrap. `plus` keeps silence silent.
+- `number()` gives the nearest number, or the higher one in a tie, for every level but silence. A number strictly between ±32,768 reads back as it was written.
+
+Faders:
+- Every step, converted to a gain and back, rounds to the same step. The build shows this by trying each step.
+- Each step has more gain than those below it, and only off has zero gain. None has a gain of 4 or more.
+- Each step has the level nearest to its mark, and its gain is exactly what converting that level gives.
+- A fader at 0 dB leaves every sample as it is.
+- `Fader.nearest` gives the nearest step, or off for a level more than half a step below -96 dB. A tie goes up, but it's judged on the stored level: `Decibels(0.15)` is stored a little low, and gives +0.1 dB.
+- `moved` stops at +12 dB going up, and at off going down.
+
+Smooth faders:
+- Moves, mutes and unmutes have exactly the gains that "The smooth fader" describes. `play` applies each gain to its own sample, and `fill_gains` gives the same ones.
+- Cutting a block in two changes no sample or gain, and leaves the fader just the same.
+- A move never turns back or overshoots. For a fade to off from below -96 dB, the proof has the build try each gain that's so faint.
+- From its last sample on, a move has exactly its target's gain. A muted fader's target is zero, whatever moves are asked for.
+
+Nudges:
+- A nudge moves the setting of every fader that's on by just what it reports, so the settings keep their balance. The gains that you hear may be out of balance until every move has landed.
+- It never goes further than was asked or the other way. It only stops short if that puts a fader on +12 dB going up or -96 dB going down, or if no fader is on.
+- Each fader gets the move that "Nudging a group" describes. Where that keeps a longer move's shape, it's the shape that the fader remembers. That it remembers the right one is only tested.
+- A muted fader changes only its setting, and one that's set to off doesn't change at all. A nudge that reports zero changes nothing.
+
+In an audio callback:
 - No call of the package panics, given slices of the same size, a step that's in range and a full scale above zero. Nor does the demo's `mix`, so its bus never overflows.
 - Apart from printing, no call of the package allocates, and nor does the demo's `mix`. That's checked for native code that's built here, and not again in your program or for JavaScript.
 
-The proofs are about the source. The machine code that a build makes of it is only tested.
-
 ## What's checked at run time
-Those three conditions on a call are tested as your program runs, wherever its build can't prove them. Breaking one panics.
+Your program panics if it converts between slices of different sizes, makes a `Fader` with a step that's out of range, or gives `from_ratio` a full scale of zero.
 
 ## What's only tested
 - The two error bounds. test/sweep.sh checks all 2^32 gains and all 2^32 levels against double-precision floating point.
@@ -166,6 +183,7 @@ Those three conditions on a call are tested as your program runs, wherever its b
   - The gate only runs the testing machine's own code, and so far that has been x86-64 with AVX2 or AVX-512. The sweep has also passed once, by hand, on the code for x86-64 without AVX2, and so have `stet test --wasm` and `stet test --js`. The code for arm64 has never been run.
 - The speed. test/speed.sh allows 3 s for ten million conversions, or ten million samples of a smooth fader. test/vectors.sh reads the x86-64 machine code of the slice forms and of some typical callers' loops, and fails if one isn't vector code. It wouldn't notice vector code that had become slower.
 - That the package uses no floating point. test/integers.sh searches its source.
+- That a smooth fader remembers whether its move is a ramp or a fade, for a later nudge.
 - Printing, including its ties.
 - What the demo's desk plays and shows.
 - That the examples above print what their comments say. test/readme.sh runs them.

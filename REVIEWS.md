@@ -24,3 +24,28 @@ Each of these follows from a ticket, README.md or NOTES.md, but could hurt a use
 
 ### A gap in the claims
 No claim says that a fader remembers the shape it was asked for, and the nudge's claim trusts what it remembers. In a scratch copy, a fade to the present gain was stored as a ramp, and all 99 claims were still proved. A fade from 0 dB to 0 dB over 3, nudged by -600 over 1, then turned samples of 20,000 into 13,340, 6,680, 20. The committed code rightly gives 2,000, 200, 20, and the tests catch that slip.
+
+## 2027-01-06, at b98fcdd
+**No bug found.** This is a second review of the same code, which looked where the first didn't.
+
+### What was tried
+- The full sweep of every gain and level, with and without AVX-512. Both pass.
+- A program that adds the package, checked in Python against exact integers and 28-digit logarithms. Its output was right, and was the same as JavaScript, as WASI Wasm, with `--min`, with `--dev` and without AVX-512. It builds for arm64, but there was nothing to run that on. It covered:
+  - all 42,025 pairs of 205 edge values, in a loop over interleaved stereo, and in loops that convert the answer of `from_ratio`, `times` or `plus`
+  - 20,000 moves that a nudge interrupts, with lengths around each power of two
+  - slices of 0 to 99 items at 17 offsets, with nothing written outside them
+  - sorting, printing, huge written numbers, and README.md's meter on the lowest i32
+  - fades and nudges worked out in a `const`, which match those at run time
+- Releasing a callback as a library for C, Wasm and JavaScript. From C, four threads at once gave the same answers, and valgrind saw no bad access, and no allocation by any call.
+- Changing a smooth fader's `setting` or `is_muted` from outside, in four ways. None compiles.
+- 200,000 blocks of noise and silence through the demo's desk, with random moves and mutes. Its output and meters matched a plain model.
+- load/main.stet, which took 4.5 s, or 10.5 s without AVX-512.
+
+### For the owner to decide
+These are besides the five above. Each is what the tickets' rules give, but could hurt a user. Times are at 48 kHz.
+
+1. **Unmuting skips the rest of a fade-in.** Fade from -60 dB to 0 dB over 480,000, and play 48,000 samples. Mute over 480 and then unmute over 480, playing each out. It's now at 0 dB, where the fade would have been at -53.88 dB. A fade that's asked for while muted is skipped too.
+2. **A slow nudge down holds up a quick cut.** Ramp from 0 dB to -60 dB over 480, play 240 samples, and nudge by -10 over 48,000. After 240 more it's at -6.06 dB, where it would have been at -60 dB. Half a second after the nudge, it's still at -12.02 dB.
+3. **A nudge down can make a fade-in much louder,** by turning it into a ramp. Fade from -60 dB to 0 dB over 48,000, and at once nudge by -10 over 48,000. After 4,800 samples it's at -20.91 dB. With a nudge over 47,999, it's at -54.10 dB.
+4. **A nudge in every block stalls a slow, quiet fade.** Each new move starts from a rounded gain, so progress of under half a unit is lost. Fade two faders over two minutes, from -96 and -76 dB to -20 and 0 dB. After each block of 480, nudge them by 1 and -1 in turn, over 480. Halfway, they're at -96.00 and -38.04 dB, where they'd have been at -58 and -38 dB. Both still land on time, and nudging in every tenth block doesn't stall them. Asking again in every block for the rest of a fade can stall it too.
+5. **A muted fader that's parked at -96 dB stops its group from going down,** though nobody can hear it. With the other fader at 0 dB, a nudge of -60 reports 0.

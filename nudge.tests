@@ -104,6 +104,21 @@ test "a nudge that's as long as the rest of a fade is a ramp" {
   expect play(edit group[0], 3) == [1100, 200, 200]
 }
 
+test "a slow, quiet fade keeps its pace and its balance while it's nudged in every block" {
+  var group = group_at([-96, -76])
+  group[0].move_to(mark(-20), :fade, 5_760_000)
+  group[1].move_to(mark(0), :fade, 5_760_000)
+  for block in 1..=12_000 {
+    for edit fader in group { _ = play(edit fader, 480) }
+    (quiet, loud) = (group[0].gain().to_decibels(), group[1].gain().to_decibels())
+    expect quiet.plus(Decibels(19.95)) <= loud <= quiet.plus(Decibels(20.05))
+    if block == 6000 { expect "{quiet}, {loud}" == "-57.96 dB, -37.96 dB" }
+
+    tenths = if block % 2 == 1 { 1 } else { -1 }
+    expect nudge(edit group, tenths, 480) == tenths
+  }
+}
+
 test "a longer ramp keeps its time too, and doesn't slow the other faders" {
   var group = group_at([0, 0])
   group[0].mute(0)

@@ -111,6 +111,28 @@ test "a fade up from below -96 dB starts at its own level" {
   expect take_gains(edit fader, 3) == [1 << 8, 1 << 16, 1 << 24]
 }
 
+test "asking for the rest of a quiet fade after each sample doesn't stall it" {
+  asks_again = each(false, true)
+  var fader = SmoothFader(mark(-96)), gains = List<u32>()
+  fader.move_to(mark(-95.9), :fade, 10)
+  for _ in 0..10 {
+    gains += take_gains(edit fader, 1)
+    if asks_again { fader.move_to(mark(-95.9), :fade, fader.samples_left()) }
+  }
+
+  expect gains == [266, 267, 267, 267, 267, 268, 268, 268, 269, 269]
+}
+
+test "a fade doesn't take over a level that isn't the present gain's" {
+  var fader = SmoothFader(off)
+  fader.move_to(mark(-96), :ramp, 4)
+  expect take_gains(edit fader, 1) == [67]
+  fader.move_to(off, :fade, 3)
+  expect take_gains(edit fader, 2) == [67, 67]
+  fader.move_to(mark(-60), :fade, 2)
+  expect take_gains(edit fader, 2) == [1060, 16_777]
+}
+
 test "while it's muted, a move changes only the step that it will come back to" {
   var fader = SmoothFader(mark(0))
   expect not fader.is_muted

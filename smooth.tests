@@ -1,4 +1,5 @@
-import ./decibels { Decibels, Fader, Gain, Number, Shape, SmoothFader, zero_gain }
+import random
+import ./decibels { Decibels, Fader, Gain, Number, Shape, SmoothFader, top_step, zero_gain }
 
 const off: Fader = Fader { step: 0 }
 const longest: u32 = 4_294_967_295
@@ -131,6 +132,49 @@ test "a fade doesn't take over a level that isn't the present gain's" {
   expect take_gains(edit fader, 2) == [67, 67]
   fader.move_to(mark(-60), :fade, 2)
   expect take_gains(edit fader, 2) == [1060, 16_777]
+}
+
+// Many of these are off or near -96 dB, where gains are coarse.
+fn any_step(edit rng: random.Rng) -> Fader {
+  Fader { step: rng.below(top_step + 1) >> (5 * rng.below(3)) }
+}
+
+// Returns a fader that's about to fade. A ramp that's cut short can leave it at any gain.
+fn any_fade(edit rng: random.Rng) -> SmoothFader {
+  var fader = SmoothFader(any_step(edit rng))
+  fader.move_to(any_step(edit rng), :ramp, u32(rng.below(300)))
+  _ = take_gains(edit fader, rng.below(4))
+  fader.move_to(any_step(edit rng), :fade, u32(rng.below(1 << 32) >> rng.below(32)))
+  fader
+}
+
+// Returns the gain that's some units of level above a fade's course, after k of its samples.
+fn gain_near_course(fade: SmoothFader, k: Int, units: Int) -> u32 {
+  (start, target) = (fade.gain().bits, fade.setting.gain().bits)
+  first = if start == 0 { Decibels(-96) } else { fade.gain().to_decibels() }
+  last = if target == 0 { Decibels(-96) } else { fade.setting.level() }
+  level = first.bits + ((Int(last.bits) - first.bits) * k).floor_div(fade.samples_left()) + units
+  Decibels { bits: i32(level) }.to_gain().bits.clamp(min(start, target), max(start, target))
+}
+
+test "each request for the rest of a fade moves it by at most half a unit of level" (seed: u32) {
+  var rng = random.new(seed)
+  for _ in 0..20 {
+    fade = any_fade(edit rng)
+    var fader = copy fade, requests = 0
+    samples_per_request = 1 << rng.below(8)
+    for k in 1..min(Int(fade.samples_left()), 300) {
+      if rng.below(samples_per_request) == 0 {
+        fader.move_to(fader.setting, :fade, fader.samples_left())
+        requests += 1
+      }
+
+      // The extra unit is for the rounding of this sample's own level.
+      slack = requests / 2 + 1
+      heard = take_gains(edit fader, 1)[0]
+      expect gain_near_course(fade, k, -slack) <= heard <= gain_near_course(fade, k, slack)
+    }
+  }
 }
 
 test "while it's muted, a move changes only the step that it will come back to" {

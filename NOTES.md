@@ -28,6 +28,7 @@
 - A move of N samples, from 0 to 4,294,967,295, replaces any that's under way. Sample N and all later ones have the target's gain, and with N = 0 it rests there at once. A move to the present gain still counts down its N samples.
 - Before that, sample k of a ramp has the gain start + (target - start) × k / N, rounded once.
 - Sample k of a fade has the level first + (last - first) × k / N, rounded once, from the starting gain's level to the target step's. Silence at either end counts as -96 dB, but a level that's merely below -96 dB counts as itself. The gain is that level's, held between the starting and target gains.
+- A fade that replaces a fade with samples left, by a request or a nudge, starts instead from the level that the old one had reached: that of its last sample, or its first level if it has played none. It only does so if that level converts to the present gain.
 - A move's direction comes from the present gain, and not from the last step. So one that cuts a fall short still falls, if its step is above the old target but below the present gain.
 - Muting is a ramp to zero that keeps the step, and unmuting is a ramp to the step's gain. Each replaces any move, and counts from the moment it's asked. A move that's asked for while muted changes only the step. Muting a muted fader, or unmuting an unmuted one, changes nothing.
 - A nudge counts in tenths of a decibel from each fader's step, and the whole group stops when any fader, muted or not, reaches +12 dB or -96 dB. So it never turns one off. It reports how far the group went, and if that's zero, nothing changes.

@@ -83,6 +83,10 @@ Only `play` and `fill_gains` pass time, and their blocks can be any size. A move
 
 Each formula is rounded once, to the nearest unit, with ties going up.
 
+When a fade replaces a fade that has samples left, its first level is the one that the old fade had reached, so long as that converts to the present gain. So asking for the rest of a fade leaves it on its course, however quiet it is.
+
+Rounding still limits a fade that's replaced very often, by requests or by nudges. Each time can shift it by half a unit of level (0.000008 dB), and those shifts can add up. At 48 kHz, that's up to 0.0008 dB a second if it's replaced in every block of 480, and 0.37 dB a second if it's replaced after every sample. A fade that's slower than that stands still until what's left of it is that steep. It still lands on time.
+
 ## Nudging a group
 `nudge(edit group, tenths, length)` makes a slice of smooth faders louder by some tenths of a decibel, or quieter if they're negative, and keeps their balance. It returns how far the group went, in tenths.
 
@@ -165,7 +169,7 @@ Smooth faders:
 Nudges:
 - A nudge moves the setting of every fader that's on by just what it reports, so the settings keep their balance. The gains that you hear may be out of balance until every move has landed.
 - It never goes further than was asked or the other way. It only stops short if that puts a fader on +12 dB going up or -96 dB going down, or if no fader is on.
-- Each fader gets the move that "Nudging a group" describes. Where that keeps a longer move's shape, it's the shape that the fader remembers. That it remembers the right one is only tested.
+- Each fader gets the move that "Nudging a group" describes.
 - A muted fader changes only its setting, and one that's set to off doesn't change at all. A nudge that reports zero changes nothing.
 
 In an audio callback:
@@ -183,7 +187,7 @@ Your program panics if it converts between slices of different sizes, makes a `F
   - The gate only runs the testing machine's own code, and so far that has been x86-64 with AVX2 or AVX-512. The sweep has also passed once, by hand, on the code for x86-64 without AVX2, and so have `stet test --wasm` and `stet test --js`. The code for arm64 has never been run.
 - The speed. test/speed.sh allows 3 s for ten million conversions, or ten million samples of a smooth fader. test/vectors.sh reads the x86-64 machine code of the slice forms and of some typical callers' loops, and fails if one isn't vector code. It wouldn't notice vector code that had become slower.
 - That the package uses no floating point. test/integers.sh searches its source.
-- That a smooth fader remembers whether its move is a ramp or a fade, for a later nudge.
+- That asking for the rest of a fade keeps it within half a unit of level of its course, for each request.
 - Printing, including its ties.
 - What the demo's desk plays and shows.
 - That the examples above print what their comments say. test/readme.sh runs them.

@@ -71,6 +71,6 @@ spec fn SmoothFader.is_nudged_from(self, before: SmoothFader, went: Int, length:
   if went == 0 or before.setting.step == 0 { return self == before }
   if @setting.step != before.setting.step + went or @is_muted != before.is_muted { return false }
   if @is_muted { return @move == before.move }
-  if before.samples_left() <= length { return @is_starting(before.gain(), @setting, :ramp, length) }
-  @is_starting(before.gain(), @setting, before.move.shape, before.samples_left())
+  if before.samples_left() <= length { return @is_starting(before, @setting, :ramp, length) }
+  @is_starting(before, @setting, before.move.shape, before.samples_left())
 }

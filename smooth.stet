@@ -1,7 +1,7 @@
 // A fader whose gain changes a sample at a time, so that moving it doesn't click.
 //
-// Each gain is worked out afresh from the sample's place in its move. So no rounding builds up, and
-// it doesn't matter where a block ends.
+// Each gain is worked out afresh from the sample's place in its move. So no rounding builds up in a
+// move, and it doesn't matter where a block ends.
 //
 // The claims spell out the formulas, so that they don't share a mistake with the code.
 
@@ -48,10 +48,10 @@ pub fn SmoothFader.samples_left(self) -> u32 {
 pub fn SmoothFader.move_to(edit self, target: Fader, shape: Shape, length: u32) {
   claim @setting == target and @is_muted == old @is_muted
   claim if @is_muted { @move == old @move }
-  claim if not @is_muted { @is_starting((old self).gain(), target, shape, length) }
+  claim if not @is_muted { @is_starting(old self, target, shape, length) }
   claim never allocates
 
-  if not @is_muted { @move = Move(@gain(), target, shape, length) }
+  if not @is_muted { @move = @move.redirected(target, shape, length) }
   @setting = target
 }
 
@@ -59,9 +59,7 @@ pub fn SmoothFader.move_to(edit self, target: Fader, shape: Shape, length: u32) 
 pub fn SmoothFader.mute(edit self, length: u32) {
   claim @is_muted and @setting == old @setting
   claim if old @is_muted { self == old self }
-  claim if not old @is_muted {
-    @is_starting((old self).gain(), Fader { step: 0 }, :ramp, length)
-  }
+  claim if not old @is_muted { @is_starting(old self, Fader { step: 0 }, :ramp, length) }
 
   claim never allocates
 
@@ -74,7 +72,7 @@ pub fn SmoothFader.mute(edit self, length: u32) {
 pub fn SmoothFader.unmute(edit self, length: u32) {
   claim not @is_muted and @setting == old @setting
   claim if not old @is_muted { self == old self }
-  claim if old @is_muted { @is_starting((old self).gain(), @setting, :ramp, length) }
+  claim if old @is_muted { @is_starting(old self, @setting, :ramp, length) }
   claim never allocates
 
   if not @is_muted { return }
@@ -130,30 +128,53 @@ pub spec fn SmoothFader.gain_after(self, count: Int) -> Gain {
   @move.gain_at(min(@move.played + count, Int(@move.length)))
 }
 
-// Whether all of this move lies ahead of the fader.
+// Whether all of this move lies ahead of the fader, from where it was before.
 spec fn SmoothFader.is_starting(
   self,
-  start: Gain,
+  before: SmoothFader,
   target: Fader,
   shape: Shape,
   length: u32,
 ) -> Bool {
-  @samples_left() == length and every k: Size {
-    @gain_after(k).bits == gain_in_move(start, target, shape, length, k)
+  // The next request goes by the shape, and by a fade's levels.
+  is_remembered = @move.shape == shape
+    and @move.played == 0
+    and (shape is :ramp or @move.first.bits == first_level(before))
+
+  is_remembered and @samples_left() == length and every k: Size {
+    @gain_after(k).bits == gain_in_move(before, target, shape, length, k)
   }
 }
 
 // The gain that a move should have after k samples.
-spec fn gain_in_move(start: Gain, target: Fader, shape: Shape, length: u32, k: Size) -> Int {
-  (from, to) = (Int(start.bits), Int(target.gain().bits))
+spec fn gain_in_move(
+  before: SmoothFader,
+  target: Fader,
+  shape: Shape,
+  length: u32,
+  k: Size,
+) -> Int {
+  (from, to) = (Int(before.gain().bits), Int(target.gain().bits))
   if k >= length { return to }
   if k == 0 { return from }
   if shape is :ramp { return from + nearest((to - from) * k, length) }
 
-  first = if from == 0 { -96 << 16 } else { Int(start.to_decibels().bits) }
+  first = first_level(before)
   last = if target.step == 0 { -96 << 16 } else { Int(target.level().bits) }
   level = Decibels { bits: i32(first + nearest((last - first) * k, length)) }
   Int(level.to_gain().bits).clamp(min(from, to), max(from, to))
+}
+
+// The level that a fade should start from, if this fader is asked for one.
+spec fn first_level(fader: SmoothFader) -> Int {
+  (move, gain) = (fader.move, fader.gain())
+  if move.shape is :fade and fader.samples_left() > 0 {
+    (first, last) = (Int(move.first.bits), Int(move.last.bits))
+    reached = first + nearest((last - first) * move.played, move.length)
+    if (Decibels { bits: i32(reached) }).to_gain() == gain { return reached }
+  }
+
+  if gain.bits == 0 { -96 << 16 } else { Int(gain.to_decibels().bits) }
 }
 
 type Move {
@@ -167,7 +188,9 @@ type Move {
   last: Decibels,
 } where played <= length
   claim @start.bits < 4 << 24
-  claim @first == fade_end(@start.to_decibels()) and @last == fade_end(@target.level())
+  claim @first == fade_end(@start.to_decibels()) or @first.to_gain() == @start
+  claim -1 << 26 <= @first.bits <= 1 << 26
+  claim @last == fade_end(@target.level())
 
 fn Move.new(start: Gain, target: Fader, shape: Shape, length: u32) -> Move {
   proved require start.bits < 4 << 24
@@ -175,6 +198,25 @@ fn Move.new(start: Gain, target: Fader, shape: Shape, length: u32) -> Move {
   (first, last) = (fade_end(start.to_decibels()), fade_end(target.level()))
   Move { start, target, shape, length, played: 0, first, last }
 }
+
+// Returns the move that takes over from where this one has got to.
+fn Move.redirected(self, target: Fader, shape: Shape, length: u32) -> Move {
+  start = @gain_at(@played)
+
+  // A quiet gain stands for many levels, so a fade that went by the gain would lose its progress.
+  if shape is :fade and @is_fading() {
+    (first, last) = (@level_at(@played), fade_end(target.level()))
+
+    // The level runs on while the gain is held, as it is in a fade to off from below -96 dB.
+    if first.to_gain() == start {
+      return Move { start, target, shape, length, played: 0, first, last }
+    }
+  }
+
+  Move(start, target, shape, length)
+}
+
+fn Move.is_fading(self) -> Bool { @shape is :fade and @played < @length }
 
 // Silence is infinitely far down, so a fade counts it as the fader's lowest mark.
 fn fade_end(level: Decibels) -> Decibels {
@@ -195,10 +237,17 @@ inline fn Move.gain_at(self, k: Int) -> Gain {
   match @shape {
     :ramp => Gain { bits: u32(interpolate(@start.bits, target.bits, k, @length)) }
     :fade => {
-      gain = Decibels { bits: i32(interpolate(@first.bits, @last.bits, k, @length)) }.to_gain()
+      gain = @level_at(k).to_gain()
       Gain { bits: gain.bits.clamp(min(@start.bits, target.bits), max(@start.bits, target.bits)) }
     }
   }
+}
+
+// Returns a fade's level once k samples have been played.
+inline fn Move.level_at(self, k: Int) -> Decibels {
+  require 0 <= k < @length
+
+  Decibels { bits: i32(interpolate(@first.bits, @last.bits, k, @length)) }
 }
 
 // Returns the number that's k / length of the way from first to last, rounded to the nearest.

@@ -134,6 +134,18 @@ test "a fade doesn't take over a level that isn't the present gain's" {
   expect take_gains(edit fader, 2) == [1060, 16_777]
 }
 
+test "a fade that's asked for again before it has gone half a unit waits, but lands on time" {
+  var fader = SmoothFader(mark(0)), gains = List<u32>()
+  for left in reverse 1..=20_000 {
+    fader.move_to(mark(0.1), :fade, u32(left))
+    gains += take_gains(edit fader, 1)
+  }
+
+  // It has 6,554 units to go, which is half a unit a sample once 13,108 are left.
+  expect gains.find_where(gain => gain != 1 << 24) == 20_000 - 13_108
+  expect fader.gain() == mark(0.1).gain() and fader.samples_left() == 0
+}
+
 // Many of these are off or near -96 dB, where gains are coarse.
 fn any_step(edit rng: random.Rng) -> Fader {
   Fader { step: rng.below(top_step + 1) >> (5 * rng.below(3)) }

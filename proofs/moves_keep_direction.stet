@@ -39,8 +39,7 @@ proof fn fade_keeps_its_direction(move: Move, j: Int, k: Int) {
   claim is_between(move.gain_at(j).bits, move.gain_at(k).bits, move.target.gain().bits)
 
   line_keeps_its_direction(move.first.bits, move.last.bits, j, k, move.length)
-  sooner = Decibels { bits: i32(interpolate(move.first.bits, move.last.bits, j, move.length)) }
-  later = Decibels { bits: i32(interpolate(move.first.bits, move.last.bits, k, move.length)) }
+  (sooner, later) = (move.level_at(j), move.level_at(k))
   gains_keep_order(move.first, sooner)
   gains_keep_order(sooner, later)
   gains_keep_order(later, move.last)

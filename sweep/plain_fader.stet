@@ -12,6 +12,9 @@ pub type PlainFader {
   target_step: Int = 0,
   is_fade: Bool = false,
   length: Int = 0,
+  // A fade's first level, and that of its last sample.
+  first: Int = 0,
+  reached: Int = 0,
 }
 
 pub fn PlainFader.new(step: Int) -> PlainFader { PlainFader { step, gain: gain_of_step(step) } }
@@ -52,6 +55,12 @@ pub fn nudge(edit group: [PlainFader], tenths: Int, length: Int) -> Int {
 }
 
 fn PlainFader.set_off(edit self, target_step: Int, is_fade: Bool, length: Int) {
+  goes_on = is_fade and @is_fade and @left > 0 and plain.gain_of(i32(@reached)) == @gain
+  if not goes_on {
+    @reached = if @gain == 0 { -96 * 65_536 } else { Int(plain.level_of(@gain)) }
+  }
+
+  @first = @reached
   self = PlainFader { ..self, start: @gain, target_step, is_fade, length, left: length }
   if length == 0 { @gain = gain_of_step(target_step) }
 }
@@ -64,9 +73,9 @@ pub fn PlainFader.next(edit self) -> u32 {
   @gain = if @left == 0 {
     target
   } else if @is_fade {
-    first = if @start == 0 { -96 * 65_536 } else { Int(plain.level_of(@start)) }
     last = if @target_step == 0 { -96 * 65_536 } else { level_of_step(@target_step) }
-    plain.gain_of(i32(@between(first, last))).clamp(min(@start, target), max(@start, target))
+    @reached = @between(@first, last)
+    plain.gain_of(i32(@reached)).clamp(min(@start, target), max(@start, target))
   } else {
     u32(@between(@start, target))
   }

@@ -98,10 +98,41 @@ test "a nudge doesn't cut a longer fade short" {
   expect play(edit group[0], 3) == [632, 200, 200]
 }
 
-test "a nudge that's as long as the rest of a fade is a ramp" {
+test "a fade stays a fade through a nudge that's as long as the rest of it" {
   var group = fading_group()
   expect nudge(edit group, 200, 2) == 200
-  expect play(edit group[0], 3) == [1100, 200, 200]
+  expect play(edit group[0], 3) == [632, 200, 200]
+}
+
+test "a fade takes the length of a longer nudge" {
+  var group = fading_group()
+  expect nudge(edit group, 200, 4) == 200
+  expect play(edit group[0], 4) == [1125, 632, 356, 200]
+}
+
+test "a long nudge down doesn't make a fade-in louder" {
+  (length, level, left) = each((48_000, "-54.10 dB", 43_200), (96_000, "-57.05 dB", 91_200))
+  var group = group_at([-60])
+  group[0].move_to(mark(0), :fade, 48_000)
+  expect nudge(edit group, -10, u32(length)) == -10
+  _ = play(edit group[0], 4800)
+  expect "{group[0].gain().to_decibels()}" == level
+  expect group[0].samples_left() == left
+}
+
+test "a fader whose fade has landed is nudged by a ramp" {
+  var group = fading_group()
+  expect play(edit group[0], 2) == [200, 20]
+  expect nudge(edit group, 200, 2) == 200
+  expect play(edit group[0], 2) == [110, 200]
+}
+
+test "a ramp stays a ramp through a longer nudge" {
+  var group = group_at([0])
+  group[0].move_to(mark(-60), :ramp, 2)
+  expect play(edit group[0], 1) == [10_010]
+  expect nudge(edit group, 200, 2) == 200
+  expect play(edit group[0], 2) == [5105, 200]
 }
 
 test "a slow, quiet fade keeps its pace and its balance while it's nudged in every block" {

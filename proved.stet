@@ -210,3 +210,27 @@ pub fn a_nudge_does_no_more_than_was_asked(
   (before, after) = (group[at].setting.step, nudged[at].setting.step)
   min(tenths, 0) <= after - before <= max(tenths, 0) and (after == 0) == (before == 0)
 }
+
+// A nudge down never makes a fade-in louder than it would have been, nor a nudge up a fade-out
+// quieter, by more than rounding: no level has a gain that's strictly between the two.
+pub fn a_nudge_against_a_fade_never_hurries_it(
+  group: [SmoothFader],
+  tenths: Int,
+  length: u32,
+  at: Size,
+  count: Size,
+  level: Decibels,
+) -> ProofOnly<Bool> {
+  require at < group.size
+  proved require group[at].is_fading()
+  claim result
+
+  var nudged = copy group
+  _ = decibels.nudge(edit nudged, tenths, length)
+  spec rise = goal(group[at]) - group[at].gain().bits
+  spec would_be = group[at].gain_after(count).bits
+  spec heard = nudged[at].gain_after(count).bits
+  spec is_too_loud = tenths <= 0 and rise >= 0 and heard > level.to_gain().bits > would_be
+  spec is_too_quiet = tenths >= 0 and rise <= 0 and heard < level.to_gain().bits < would_be
+  proof_only(not is_too_loud and not is_too_quiet)
+}

@@ -128,6 +128,11 @@ pub spec fn SmoothFader.gain_after(self, count: Int) -> Gain {
   @move.gain_at(min(@move.played + count, Int(@move.length)))
 }
 
+// Whether it's in a fade that has samples left.
+internal spec fn SmoothFader.is_fading(self) -> Bool {
+  @move.shape is :fade and @samples_left() > 0
+}
+
 // Whether all of this move lies ahead of the fader, from where it was before.
 spec fn SmoothFader.is_starting(
   self,
@@ -168,7 +173,7 @@ spec fn gain_in_move(
 // The level that a fade should start from, if this fader is asked for one.
 spec fn first_level(fader: SmoothFader) -> Int {
   (move, gain) = (fader.move, fader.gain())
-  if move.shape is :fade and fader.samples_left() > 0 {
+  if fader.is_fading() {
     (first, last) = (Int(move.first.bits), Int(move.last.bits))
     reached = first + nearest((last - first) * move.played, move.length)
     if (Decibels { bits: i32(reached) }).to_gain() == gain { return reached }

@@ -16,6 +16,8 @@
 10. **A move goes straight there.** It starts from the present gain, never turns back or overshoots, and lands exactly on its target, on time.
 11. **Muted stays muted.** No move raises a muted fader's gain, or holds up its ramp to zero.
 12. **A nudge keeps the group's balance,** and never goes further than was asked or the other way.
+13. **A nudge against a fade never hurries it.** Apart from rounding, a nudge down never makes a fade-in louder than it would have been, nor a nudge up a fade-out quieter.
+14. **A fade keeps its course.** Asking for the rest of a fade leaves it on its course, however quiet it is, apart from the rounding of a stored level.
 
 ## Other rules that a user would notice
 - A tie rounds up, toward plus infinity: half gain turns a sample of 3 into 2, and -3 into -1. Printing is the exception, and rounds a tie away from zero.
@@ -32,7 +34,7 @@
 - A move's direction comes from the present gain, and not from the last step. So one that cuts a fall short still falls, if its step is above the old target but below the present gain.
 - Muting is a ramp to zero that keeps the step, and unmuting is a ramp to the step's gain. Each replaces any move, and counts from the moment it's asked. A move that's asked for while muted changes only the step. Muting a muted fader, or unmuting an unmuted one, changes nothing.
 - A nudge counts in tenths of a decibel from each fader's step, and the whole group stops when any fader, muted or not, reaches +12 dB or -96 dB. So it never turns one off. It reports how far the group went, and if that's zero, nothing changes.
-- A nudged fader ramps to its new step over the nudge's length. If its move has more samples left than that, the new move has the old one's shape and takes those samples. That goes for a long ramp or unmute, as well as a fade.
+- A nudged fader fades to its new step if it's in a fade that has samples left, and otherwise ramps. It takes the nudge's length or the samples left, whichever is more. That goes for a long ramp or unmute, as well as a fade.
 - A nudge's balance and direction are those of the steps. The gains match them once every move has landed.
 - The demo's ordinary moves, mutes and unmutes are ramps of 480 samples.
 - The demo's meters come after their faders, and fall by 20 dB a second until they reach -96 dB. Its output clips at 24 bits, and the master's meter reads the level before that. An overload too small to move that meter off 0 dB, which is 7 in 2^23, doesn't light CLIP.

@@ -105,7 +105,7 @@ fn main() {
 
 - The amount is any Int. It counts from each fader's `setting`, so quick nudges add up.
 - The whole group stops when one fader reaches +12 dB or -96 dB, so a nudge never turns a fader off.
-- Each fader ramps to its new step in `length` samples. But if its move has more samples left than that, its new move has the old one's shape and takes those samples. So the settings keep their balance at once, and the gains have it when every move has landed.
+- A fader that's in a fade, with samples left, fades to its new step. Any other ramps. It takes `length` samples, or those that its move has left, whichever is more. So the settings keep their balance at once, and the gains have it when every move has landed.
 - A muted fader is nudged with the rest, and can limit the group. Only its setting changes.
 - A fader whose setting is off is left as it is, even if it's still on its way there, and doesn't limit the group.
 - If the result is zero, nothing changes, and moves under way carry on. A group that's empty, or all off, gives zero.
@@ -170,6 +170,7 @@ Nudges:
 - A nudge moves the setting of every fader that's on by just what it reports, so the settings keep their balance. The gains that you hear may be out of balance until every move has landed.
 - It never goes further than was asked or the other way. It only stops short if that puts a fader on +12 dB going up or -96 dB going down, or if no fader is on.
 - Each fader gets the move that "Nudging a group" describes.
+- A nudge down never makes a fade-in louder than it would have been, nor a nudge up a fade-out quieter, by more than rounding: at any sample, no level has a gain that's strictly between the two.
 - A muted fader changes only its setting, and one that's set to off doesn't change at all. A nudge that reports zero changes nothing.
 
 In an audio callback:

@@ -10,7 +10,13 @@ must not panic
 
 import ./base2 { lanes }
 
-part arithmetic, blocks, fader, nudge, smooth, proofs/moves_keep_direction
+part arithmetic
+part blocks
+part fader
+part nudge
+part smooth
+part proofs/moves_keep_direction
+part proofs/nudges_hold_fades_back
 
 const gain_fraction_bits = 24
 const level_fraction_bits = 16

@@ -5,8 +5,9 @@
 part of decibels
 
 // Makes the group louder by some tenths of a decibel, or quieter if they're negative, and returns
-// how far it went. They all stop when one reaches +12 dB or -96 dB. Each ramps to its new step in
-// `length` samples, unless a longer move is under way. A fader that's off is left as it is.
+// how far it went. They all stop when one reaches +12 dB or -96 dB. Each takes `length` samples, or
+// the rest of its move if that's longer. It fades if it's in a fade, and otherwise ramps. A fader
+// that's off is left as it is.
 pub fn nudge(edit group: [SmoothFader], tenths: Int, length: u32) -> Int {
   claim is_as_far_as_allowed(old group, tenths, result)
   claim every i in 0..group.size { group[i].is_nudged_from((old group)[i], result, length) }
@@ -48,9 +49,8 @@ fn SmoothFader.nudge(edit self, steps: Int, length: u32) {
   // Off is silence, and no boost brings that back.
   if @setting.step == 0 { return }
 
-  left = @samples_left()
-  shape: Shape = if left > length { @move.shape } else { :ramp }
-  @move_to(@setting.moved(steps), shape, max(left, length))
+  shape: Shape = if @move.is_fading() { :fade } else { :ramp }
+  @move_to(@setting.moved(steps), shape, max(@samples_left(), length))
 }
 
 // Whether this is how far the group should go.
@@ -71,6 +71,6 @@ spec fn SmoothFader.is_nudged_from(self, before: SmoothFader, went: Int, length:
   if went == 0 or before.setting.step == 0 { return self == before }
   if @setting.step != before.setting.step + went or @is_muted != before.is_muted { return false }
   if @is_muted { return @move == before.move }
-  if before.samples_left() <= length { return @is_starting(before, @setting, :ramp, length) }
-  @is_starting(before, @setting, before.move.shape, before.samples_left())
+  shape: Shape = if before.is_fading() { :fade } else { :ramp }
+  @is_starting(before, @setting, shape, max(before.samples_left(), length))
 }

@@ -226,7 +226,8 @@ pub fn a_nudge_against_a_fade_never_hurries_it(
   claim result
 
   var nudged = copy group
-  _ = decibels.nudge(edit nudged, tenths, length)
+  went = decibels.nudge(edit nudged, tenths, length)
+  proof decibels.holds_a_fade_back(group[at], nudged[at], went, length, count, level)
   spec rise = goal(group[at]) - group[at].gain().bits
   spec would_be = group[at].gain_after(count).bits
   spec heard = nudged[at].gain_after(count).bits

@@ -44,11 +44,7 @@ pub fn nudge(edit group: [PlainFader], tenths: Int, length: Int) -> Int {
 
   for edit fader in group {
     if went == 0 or fader.step == 0 { continue }
-    if fader.left > length {
-      fader.move_to(fader.step + went, fader.is_fade, fader.left)
-    } else {
-      fader.move_to(fader.step + went, is_fade: false, length)
-    }
+    fader.move_to(fader.step + went, fader.is_fade and fader.left > 0, max(fader.left, length))
   }
 
   went

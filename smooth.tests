@@ -206,6 +206,32 @@ test "while it's muted, a move changes only the step that it will come back to" 
   expect play(edit fader, 3) == [5012, 10_024, 10_024]
 }
 
+test "an instant mute cuts a slow one short" {
+  var fader = SmoothFader(mark(0))
+  fader.mute(480_000)
+  _ = play(edit fader, 480)
+  fader.mute(0)
+  expect fader.gain() == zero_gain and fader.samples_left() == 0
+  if each(false, true) { expect play(edit fader, 1) == [0] }
+  fader.unmute(2)
+  expect play(edit fader, 2) == [10_000, 20_000]
+}
+
+test "muting again starts a new ramp only if it's shorter, and keeps the step" {
+  var fader = SmoothFader(mark(0))
+  fader.mute(8)
+  expect play(edit fader, 2) == [17_500, 15_000]
+  fader.move_to(mark(-6), each(Shape.all), 0)
+
+  before = fader
+  fader.mute(each(100, 6))
+  expect fader == before and fader.samples_left() == 6
+
+  fader.mute(3)
+  expect play(edit fader, 3) == [10_000, 5000, 0]
+  expect fader.is_muted and fader.setting == mark(-6)
+}
+
 test "a mute replaces a fade, and an unmute replaces a mute" {
   var fader = SmoothFader(mark(0))
   fader.move_to(mark(-60), :fade, 3)

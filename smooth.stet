@@ -61,6 +61,12 @@ pub fn SmoothFader.mute(edit self, length: u32) {
   claim if old @is_muted { self == old self }
   claim if not old @is_muted { @is_starting(old self, Fader { step: 0 }, :ramp, length) }
 
+  // Whatever it was doing, it's silent on time, both for this mute and for any earlier one.
+  claim every k: Size {
+    if k >= length { @gain_after(k).bits == 0 }
+  }
+
+  claim if old @is_muted { @samples_left() <= (old self).samples_left() }
   claim never allocates
 
   if @is_muted { return }

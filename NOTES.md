@@ -18,6 +18,7 @@
 12. **A nudge keeps the group's balance,** and never goes further than was asked or the other way.
 13. **A nudge against a fade never hurries it.** Apart from rounding, a nudge down never makes a fade-in louder than it would have been, nor a nudge up a fade-out quieter.
 14. **A fade keeps its course.** Asking for the rest of a fade leaves it on its course, however quiet it is, apart from the rounding of a stored level.
+15. **A mute is on time.** A fader that's muted over N samples is silent from sample N on, whatever it was doing, until it's unmuted. Muting again never delays that.
 
 ## Other rules that a user would notice
 - A tie rounds up, toward plus infinity: half gain turns a sample of 3 into 2, and -3 into -1. Printing is the exception, and rounds a tie away from zero.
@@ -32,7 +33,7 @@
 - Sample k of a fade has the level first + (last - first) × k / N, rounded once, from the starting gain's level to the target step's. Silence at either end counts as -96 dB, but a level that's merely below -96 dB counts as itself. The gain is that level's, held between the starting and target gains.
 - A fade that replaces a fade with samples left, by a request or a nudge, starts instead from the level that the old one had reached: that of its last sample, or its first level if it has played none. It only does so if that level converts to the present gain.
 - A move's direction comes from the present gain, and not from the last step. So one that cuts a fall short still falls, if its step is above the old target but below the present gain.
-- Muting is a ramp to zero that keeps the step, and unmuting is a ramp to the step's gain. Each replaces any move, and counts from the moment it's asked. A move that's asked for while muted changes only the step. Muting a muted fader, or unmuting an unmuted one, changes nothing.
+- Muting is a ramp to zero that keeps the step, and unmuting is a ramp to the step's gain. Each replaces any move, and counts from the moment it's asked. A move that's asked for while muted changes only the step. Muting a muted fader starts a new ramp if its length is less than the samples left, and otherwise changes nothing. Unmuting an unmuted one changes nothing.
 - A nudge counts in tenths of a decibel from each fader's step, and the whole group stops when any fader, muted or not, reaches +12 dB or -96 dB. So it never turns one off. It reports how far the group went, and if that's zero, nothing changes.
 - A nudged fader fades to its new step if it's in a fade that has samples left, and otherwise ramps. It takes the nudge's length or the samples left, whichever is more. That goes for a long ramp or unmute, as well as a fade.
 - A nudge's balance and direction are those of the steps. The gains match them once every move has landed.

@@ -71,7 +71,7 @@ fn main() {
 |-|-|
 | `SmoothFader(setting)` | Starts at rest at a `Fader`'s step, unmuted. |
 | `move_to(target, shape, length)` | Moves to a `Fader`'s step, as a `:ramp` or a `:fade`. While it's muted, this changes only the setting. |
-| `mute(length)`, `unmute(length)` | Ramp to zero gain, or back to the setting's. Neither changes a fader that's already that way. |
+| `mute(length)`, `unmute(length)` | Ramp to zero gain, or back to the setting's. Neither changes a fader that's already that way, except that a mute replaces one that has more than `length` samples left. |
 | `play(edit samples)` | Scales each i32 of a block by its own gain, as `apply` does. |
 | `fill_gains(edit gains)` | Fills a block with those gains instead, so that one fader can drive a stereo pair. |
 | `setting`, `is_muted` | What was last asked for, even if the gain hasn't got there. |
@@ -165,6 +165,7 @@ Smooth faders:
 - Cutting a block in two changes no sample or gain, and leaves the fader just the same.
 - A move never turns back or overshoots. For a fade to off from below -96 dB, the proof has the build try each gain that's so faint.
 - From its last sample on, a move has exactly its target's gain. A muted fader's target is zero, whatever moves are asked for.
+- A fader that's muted over N samples is silent from sample N on, whatever it was doing, until it's unmuted. Muting again never delays that.
 
 Nudges:
 - A nudge moves the setting of every fader that's on by just what it reports, so the settings keep their balance. The gains that you hear may be out of balance until every move has landed.

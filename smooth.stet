@@ -55,11 +55,15 @@ pub fn SmoothFader.move_to(edit self, target: Fader, shape: Shape, length: u32) 
   @setting = target
 }
 
-// Ramps to zero gain in place of any move, and keeps the setting. A muted fader is left as it is.
+// Ramps to zero gain in place of any move, and keeps the setting. A muted fader is left as it is,
+// unless this would silence it sooner.
 pub fn SmoothFader.mute(edit self, length: u32) {
   claim @is_muted and @setting == old @setting
-  claim if old @is_muted { self == old self }
-  claim if not old @is_muted { @is_starting(old self, Fader { step: 0 }, :ramp, length) }
+  claim if old @is_muted and length >= (old self).samples_left() {
+    self == old self
+  } else {
+    @is_starting(old self, Fader { step: 0 }, :ramp, length)
+  }
 
   // Whatever it was doing, it's silent on time, both for this mute and for any earlier one.
   claim every k: Size {
@@ -69,7 +73,7 @@ pub fn SmoothFader.mute(edit self, length: u32) {
   claim if old @is_muted { @samples_left() <= (old self).samples_left() }
   claim never allocates
 
-  if @is_muted { return }
+  if @is_muted and @samples_left() <= length { return }
   @move = Move(@gain(), Fader { step: 0 }, :ramp, length)
   @is_muted = true
 }

@@ -25,7 +25,7 @@ pub fn PlainFader.move_to(edit self, step: Int, is_fade: Bool, length: Int) {
 }
 
 pub fn PlainFader.set_muted(edit self, is_muted: Bool, length: Int) {
-  if is_muted != @is_muted {
+  if is_muted != @is_muted or (is_muted and length < @left) {
     @set_off(if is_muted { 0 } else { @step }, is_fade: false, length)
   }
 

@@ -1,8 +1,5 @@
 # Notes
 
-## Open questions
-- **What should a nudge do with a fader that's off?** Its ticket doesn't say. By rule 4, it stays off, it doesn't limit the group, and a move to off that's under way carries on. A group whose faders are all off goes nowhere, so it reports zero, as an empty one does.
-
 ## Rules that must always hold
 1. **The numbers are right.** Every conversion is within the error that README.md states of a slower and more precise calculation.
 2. **A fader stays where I put it.** Every step, converted to a gain and back, rounds to the same step.
@@ -35,6 +32,7 @@
 - A move's direction comes from the present gain, and not from the last step. So one that cuts a fall short still falls, if its step is above the old target but below the present gain.
 - Muting is a ramp to zero that keeps the step, and unmuting is a ramp to the step's gain. Each replaces any move, and counts from the moment it's asked. A move that's asked for while muted changes only the step. Muting a muted fader starts a new ramp if its length is less than the samples left, and otherwise changes nothing. Unmuting an unmuted one changes nothing.
 - A nudge counts in tenths of a decibel from each fader's step, and the whole group stops when any fader, muted or not, reaches +12 dB or -96 dB. So it never turns one off. It reports how far the group went, and if that's zero, nothing changes.
+- A nudge leaves a fader whose step is off alone, even on its way there, and that fader limits nothing. A group that's all off reports zero, as an empty one does.
 - A nudged fader fades to its new step if it's in a fade that has samples left, and otherwise ramps. It takes the nudge's length or the samples left, whichever is more. That goes for a long ramp or unmute, as well as a fade.
 - A nudge's balance and direction are those of the steps. The gains match them once every move has landed.
 - The demo's ordinary moves, mutes and unmutes are ramps of 480 samples.

@@ -112,6 +112,11 @@ fn main() {
 
 For some of a desk's faders, pass a part of their array, as in `edit faders[8..16]`. If they aren't side by side, copy them into an array, nudge that and copy them back, which allocates nothing.
 
+## Warnings
+- **A mute ends a fade, so unmuting ramps all the way to the fade's target.** Mute and unmute a tenth of the way through a fade from -60 dB to 0 dB, and it comes back at 0 dB, which is 54 dB louder than it was.
+- **A long nudge replaces a quick move that's under way, and so slows it.** Halfway through a 10 ms ramp from 0 dB to -60 dB, nudge down by 1 dB over a second. Half a second later, it's still at -12 dB.
+- **A quick nudge reaches a fader in a long fade only over the rest of that fade.** If ten seconds of it are left, the group is out of balance for those ten seconds.
+
 ## Speed
 Ten million conversions on one core of a Xeon with AVX-512, from bench/main.stet:
 

@@ -38,6 +38,7 @@ proof fn fade_keeps_its_direction(move: Move, j: Int, k: Int) {
   require move.shape is :fade, 0 <= j <= k < move.length
   claim is_between(move.gain_at(j).bits, move.gain_at(k).bits, move.target.gain().bits)
 
+  // The levels go one way, and their gains keep that order.
   line_keeps_its_direction(move.first.bits, move.last.bits, j, k, move.length)
   (sooner, later) = (move.level_at(j), move.level_at(k))
   gains_keep_order(move.first, sooner)

@@ -83,9 +83,6 @@ proof fn rest_of_a_line(first: Int, last: Int, played: u32, k: Int, length: u32)
   in_rest = error(interpolate(first, last, played, length), last, k, left)
   in_whole = error(first, last, played + k, length)
   prove gap * length * left == at_cut * (left - k) + in_rest * length - in_whole * left
-  prove -length * left <= 2 * at_cut * (left - k) <= length * left
-  prove -length * left <= 2 * in_rest * length <= length * left
-  prove -length * left <= 2 * in_whole * left <= length * left
   prove -3 * length * left <= 2 * gap * length * left <= 3 * length * left
 }
 
@@ -115,5 +112,5 @@ proof fn lines_keep_order(a: Int, b: Int, c: Int, d: Int, k: Int, length: u32) {
   exact = (c - a) * (length - k) + (d - b) * k
   prove gap * length == exact + error(c, d, k, length) - error(a, b, k, length)
   prove if a <= c and b <= d { exact >= 0 }
-  prove if a >= c and b >= d { exact <= 0 }
+  prove if a >= c and b >= d { exact <= 0 }  // The prover finds this half by itself.
 }

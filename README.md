@@ -166,7 +166,7 @@ Faders:
 - `moved` stops at +12 dB going up, and at off going down.
 
 Smooth faders:
-- Moves, mutes and unmutes have exactly the gains that "The smooth fader" describes. `play` applies each gain to its own sample, and `fill_gains` gives the same ones.
+- Moves, mutes and unmutes have exactly the gains that the formulas in "The smooth fader" give, including where a fade replaces a fade. `play` applies each gain to its own sample, and `fill_gains` gives the same ones.
 - Cutting a block in two changes no sample or gain, and leaves the fader just the same.
 - A move never turns back or overshoots. For a fade to off from below -96 dB, the proof has the build try each gain that's so faint.
 - From its last sample on, a move has exactly its target's gain. A muted fader's target is zero, whatever moves are asked for.

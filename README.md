@@ -43,7 +43,7 @@ All three compare with `<` and `==`.
 
 A result that's too large saturates. A gain's unit is 2^-24, so very small gains are coarse: half a unit is 0.0003 dB at -60 dB, and 0.017 dB at -96 dB.
 
-That limits a meter on 32-bit audio, since `from_ratio` rounds a peak to a gain. Against a full scale of 2^31, peaks of 1 to 63 read as silence, 64 reads 6 dB high, and one at -120 dB can be 0.26 dB out. With a full scale of 2^15 or 2^23, nothing is rounded.
+That limits a meter on 32-bit audio, since `from_ratio` rounds a peak to a gain, and a ratio below 2^-25 (-150.515 dB) to zero. Against a full scale of 2^31, peaks of 1 to 63 read as silence, 64 reads 6 dB high, and one at -120 dB can be 0.26 dB out. With a full scale of 2^15 or 2^23, nothing is rounded.
 
 ## The smooth fader
 A gain that jumps makes a click. A `SmoothFader` changes its gain a sample at a time:
@@ -71,19 +71,19 @@ fn main() {
 |-|-|
 | `SmoothFader(setting)` | Starts at rest at a `Fader`'s step, unmuted. |
 | `move_to(target, shape, length)` | Moves to a `Fader`'s step, as a `:ramp` or a `:fade`. While it's muted, this changes only the setting. |
-| `mute(length)`, `unmute(length)` | Ramp to zero gain, or back to the setting's. Neither changes a fader that's already that way, except that a mute replaces one that has more than `length` samples left. |
+| `mute(length)`, `unmute(length)` | Ramp to zero gain, or back to the setting's, in place of any move. Both keep the setting. Neither changes a fader that's already that way, except that a mute replaces one that has more than `length` samples left. |
 | `play(edit samples)` | Scales each i32 of a block by its own gain, as `apply` does. |
 | `fill_gains(edit gains)` | Fills a block with those gains instead, so that one fader can drive a stereo pair. |
 | `setting`, `is_muted` | What was last asked for, even if the gain hasn't got there. |
 | `gain()`, `samples_left()` | The gain of the last sample, or of where it rests, and how much of its move remains. |
 
 Only `play` and `fill_gains` pass time, and their blocks can be any size. A move starts from the present gain, and replaces any that's under way. Its length N is a u32. Sample N and all later ones have exactly the target's gain, and with N = 0 it rests there at once. Before that, at sample k, counting from 1:
-- A **ramp** is straight in gain, for hiding clicks: start + (target - start) × k / N. The demo's take 480 samples, or 10 ms.
-- A **fade** is even in decibels, for the ear. Its level is first + (last - first) × k / N, from the starting gain's level to the target's, and silence counts as -96 dB. Its gain is that level's, held between the starting and target gains.
+- A **ramp** is straight in gain, for hiding clicks: start + (target - start) × k / N. The demo's ordinary moves, mutes and unmutes are ramps of 480 samples, or 10 ms.
+- A **fade** is even in decibels, for the ear. Its level is first + (last - first) × k / N, from the starting gain's level to the target's, and silence at either end counts as -96 dB. A level that's merely below that counts as itself. Its gain is that level's, held between the starting and target gains.
 
 Each formula is rounded once, to the nearest unit, with ties going up.
 
-When a fade replaces a fade that has samples left, its first level is the one that the old fade had reached, so long as that converts to the present gain. So asking for the rest of a fade leaves it on its course, however quiet it is.
+When a fade replaces a fade that has samples left, by a request or a nudge, its first level is the one that the old fade had reached, so long as that converts to the present gain. That's the level of the old fade's last sample, or its first level if it has played none. So asking for the rest of a fade leaves it on its course, however quiet it is.
 
 Rounding still limits a fade that's replaced very often, by requests or by nudges. Each time can shift it by half a unit of level (0.000008 dB), and those shifts can add up. At 48 kHz, that's up to 0.0008 dB a second if it's replaced in every block of 480, and 0.37 dB a second if it's replaced after every sample. A fade that's slower than that stands still until what's left of it is that steep. It still lands on time.
 

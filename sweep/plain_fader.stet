@@ -1,5 +1,5 @@
 // The smooth fader in its plainest form, which takes one sample at a time and works in 128 bits.
-// It's written from the rules in NOTES.md, and shares nothing with the package.
+// It's written from the rules in README.md, and shares nothing with the package.
 
 import ./plain
 

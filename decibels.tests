@@ -168,6 +168,17 @@ test "a ratio of amplitudes is a gain" {
   expect Gain.from_ratio(0, 32_768) == zero_gain
 }
 
+fn reading_of_32_bits(peak: u32) -> Text { "{Gain.from_ratio(peak, 1 << 31).to_decibels()}" }
+
+// A gain's unit is 128 of these, so the faintest peaks meter coarsely.
+test reading_of_32_bits {
+  63          => "-inf dB"
+  64          => "-144.49 dB"
+  191         => "-144.49 dB"
+  192         => "-138.47 dB"
+  0x8000_0000 => "0.00 dB"
+}
+
 // These two work their answers out in 128 bits, straight from the formats.
 test "a gain of any size scales a sample of any size" (gain: u32, sample: i32, shift: u8) {
   small = sample >> Int(shift % 32)

@@ -1,4 +1,5 @@
-import ./decibels { Decibels, Fader, Number, SmoothFader, nudge }
+import arrays
+import ./decibels { Decibels, Fader, Number, Shape, SmoothFader, nudge }
 
 const off: Fader = Fader { step: 0 }
 
@@ -56,6 +57,13 @@ test "a group with a fader at each end can't move" (tenths: Int, length: u32) {
   expect rests_at(group, [12, 0, -96])
 }
 
+test "only the faders in a part of an array are nudged, or limit the nudge" {
+  var faders = arrays.map([mark(12), mark(0), mark(-6), mark(-96)], setting => SmoothFader(setting))
+  expect nudge(edit faders[1..3], 30, 0) == 30
+  expect nudge(edit faders[1..3], -60, 0) == -60
+  expect rests_at(faders, [12, -3, -9, -96])
+}
+
 test "quick nudges add up" {
   var group = group_at([0])
   expect nudge(edit group, -30, 4) == -30
@@ -73,6 +81,15 @@ test "a muted fader limits the group, and only its step changes" {
   expect play(edit group[1], 2) == [0, 0]
   group[1].unmute(0)
   expect play(edit group[1], 1) == [79_621]
+}
+
+test "a muted fader at -96 dB stops the group from going down, until it's set to off" {
+  var group = group_at([0, -96])
+  group[1].mute(0)
+  expect nudge(edit group, -60, 0) == 0
+  group[1].move_to(off, each(Shape.all), 0)
+  expect nudge(edit group, -60, 0) == -60
+  expect play(edit group[0], 1) == [10_024]
 }
 
 test "a nudge doesn't hold up a mute" (length: u32) {
@@ -120,6 +137,13 @@ test "a long nudge down doesn't make a fade-in louder" {
   expect group[0].samples_left() == left
 }
 
+test "a fade to the present gain is still a fade when it's nudged" {
+  var group = group_at([0])
+  group[0].move_to(mark(0), :fade, 3)
+  expect nudge(edit group, -600, 1) == -600
+  expect play(edit group[0], 3) == [2000, 200, 20]
+}
+
 test "a fader whose fade has landed is nudged by a ramp" {
   var group = fading_group()
   expect play(edit group[0], 2) == [200, 20]
@@ -133,6 +157,14 @@ test "a ramp stays a ramp through a longer nudge" {
   expect play(edit group[0], 1) == [10_010]
   expect nudge(edit group, 200, 2) == 200
   expect play(edit group[0], 2) == [5105, 200]
+}
+
+test "a long nudge slows a quick ramp" {
+  var group = group_at([0])
+  group[0].move_to(mark(-60), :ramp, 2)
+  expect play(edit group[0], 1) == [10_010]
+  expect nudge(edit group, -200, 4) == -200
+  expect play(edit group[0], 4) == [7508, 5006, 2504, 2]
 }
 
 test "a slow, quiet fade keeps its pace and its balance while it's nudged in every block" {

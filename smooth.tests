@@ -93,6 +93,14 @@ test "a fade takes over from where a ramp has got to" {
   expect play(edit fader, 3) == [14_142, 20_000, 20_000]
 }
 
+test "a ramp takes over from where a fade has got to" {
+  var fader = SmoothFader(mark(0))
+  fader.move_to(mark(-60), :fade, 3)
+  expect play(edit fader, 1) == [2000]
+  fader.move_to(mark(-40), :ramp, 2)
+  expect play(edit fader, 3) == [1100, 200, 200]
+}
+
 test "a fade to off never rises, even from below -96 dB" {
   var fader = SmoothFader(off)
   fader.move_to(mark(-96), :ramp, 4)
@@ -240,6 +248,16 @@ test "a mute replaces a fade, and an unmute replaces a mute" {
   expect play(edit fader, 2) == [1500, 1000]
   fader.unmute(2)
   expect play(edit fader, 3) == [510, 20, 20]
+}
+
+test "unmuting skips the rest of a fade-in" {
+  var fader = SmoothFader(mark(-60))
+  fader.move_to(mark(0), :fade, 6)
+  expect play(edit fader, 2) == [63, 200]
+  fader.mute(2)
+  expect play(edit fader, 2) == [100, 0]
+  fader.unmute(2)
+  expect play(edit fader, 3) == [10_000, 20_000, 20_000]
 }
 
 test "unmuting an unmuted fader leaves its move alone" (length: u32) {

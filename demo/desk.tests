@@ -45,6 +45,14 @@ test "with everything at the top, the output clips and the meter shows the overl
   expect "{desk.master.meter}" == "+36.04 dB"
 }
 
+test "an overload of 7 leaves the master's meter on 0 dB, and one of 8 moves it a unit" {
+  (second, units) = each((8, 0), (9, 1))
+  var desk = Desk {}
+  output = desk.mix([steady(8_388_607), steady(i32(second)), steady(0), steady(0)])
+  expect output == steady(8_388_607)
+  expect desk.master.meter.bits == units
+}
+
 test "a meter falls by 20 dB a second, and ends at silence" {
   var desk = Desk {}
   _ = desk.mix(on_first_channel(-full_scale))

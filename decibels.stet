@@ -13,8 +13,10 @@ import ./base2 { lanes }
 part arithmetic
 part blocks
 part fader
+part move
 part nudge
 part smooth
+part smooth_spec
 part proofs/moves_keep_direction
 part proofs/nudges_hold_fades_back
 

@@ -1,9 +1,7 @@
 // A fader whose gain changes a sample at a time, so that moving it doesn't click.
 //
-// Each gain is worked out afresh from the sample's place in its move. So no rounding builds up in a
-// move, and it doesn't matter where a block ends.
-//
-// The claims spell out the formulas, so that they don't share a mistake with the code.
+// These are the calls that a user makes. move.stet works out the gains, and smooth_spec.stet has
+// the formulas that the claims hold them to.
 
 part of decibels
 
@@ -121,157 +119,4 @@ pub fn SmoothFader.fill_gains(edit self, edit gains: [Gain]) {
   for i in 0..moving { gains[i] = @move.gain_at(@move.played + i + 1) }
   gains[moving..].fill(@move.target.gain())
   @move.played += u32(moving)
-}
-
-// This fader once that many more samples have passed, with no request in between.
-pub spec fn SmoothFader.after(self, count: Int) -> SmoothFader {
-  require count >= 0
-
-  played = u32(min(@move.played + count, Int(@move.length)))
-  SmoothFader { ..self, move: Move { ..@move, played } }
-}
-
-// And its gain then.
-pub spec fn SmoothFader.gain_after(self, count: Int) -> Gain {
-  require count >= 0
-
-  @move.gain_at(min(@move.played + count, Int(@move.length)))
-}
-
-// Whether it's in a fade that has samples left.
-internal spec fn SmoothFader.is_fading(self) -> Bool {
-  @move.shape is :fade and @samples_left() > 0
-}
-
-// Whether all of this move lies ahead of the fader, from where it was before.
-spec fn SmoothFader.is_starting(
-  self,
-  before: SmoothFader,
-  target: Fader,
-  shape: Shape,
-  length: u32,
-) -> Bool {
-  // The next request goes by the shape, and by a fade's levels.
-  is_remembered = @move.shape == shape
-    and @move.played == 0
-    and (shape is :ramp or @move.first.bits == first_level(before))
-
-  is_remembered and @samples_left() == length and every k: Size {
-    @gain_after(k).bits == gain_in_move(before, target, shape, length, k)
-  }
-}
-
-// The gain that a move should have after k samples.
-spec fn gain_in_move(
-  before: SmoothFader,
-  target: Fader,
-  shape: Shape,
-  length: u32,
-  k: Size,
-) -> Int {
-  (from, to) = (Int(before.gain().bits), Int(target.gain().bits))
-  if k >= length { return to }
-  if k == 0 { return from }
-  if shape is :ramp { return from + nearest((to - from) * k, length) }
-
-  first = first_level(before)
-  last = if target.step == 0 { -96 << 16 } else { Int(target.level().bits) }
-  level = Decibels { bits: i32(first + nearest((last - first) * k, length)) }
-  Int(level.to_gain().bits).clamp(min(from, to), max(from, to))
-}
-
-// The level that a fade should start from, if this fader is asked for one.
-spec fn first_level(fader: SmoothFader) -> Int {
-  (move, gain) = (fader.move, fader.gain())
-  if fader.is_fading() {
-    (first, last) = (Int(move.first.bits), Int(move.last.bits))
-    reached = first + nearest((last - first) * move.played, move.length)
-    if (Decibels { bits: i32(reached) }).to_gain() == gain { return reached }
-  }
-
-  if gain.bits == 0 { -96 << 16 } else { Int(gain.to_decibels().bits) }
-}
-
-type Move {
-  start: Gain,
-  target: Fader,
-  shape: Shape,
-  length: u32,
-  played: u32,
-  // The levels that a fade runs between. They're kept so that no sample needs a logarithm.
-  first: Decibels,
-  last: Decibels,
-} where played <= length
-  claim @start.bits < 4 << 24
-  claim @first == fade_end(@start.to_decibels()) or @first.to_gain() == @start
-  claim -1 << 26 <= @first.bits <= 1 << 26
-  claim @last == fade_end(@target.level())
-
-fn Move.new(start: Gain, target: Fader, shape: Shape, length: u32) -> Move {
-  proved require start.bits < 4 << 24
-
-  (first, last) = (fade_end(start.to_decibels()), fade_end(target.level()))
-  Move { start, target, shape, length, played: 0, first, last }
-}
-
-// Returns the move that takes over from where this one has got to.
-fn Move.redirected(self, target: Fader, shape: Shape, length: u32) -> Move {
-  start = @gain_at(@played)
-
-  // A quiet gain stands for many levels, so a fade that went by the gain would lose its progress.
-  if shape is :fade and @is_fading() {
-    (first, last) = (@level_at(@played), fade_end(target.level()))
-
-    // The level runs on while the gain is held, as it is in a fade to off from below -96 dB.
-    if first.to_gain() == start {
-      return Move { start, target, shape, length, played: 0, first, last }
-    }
-  }
-
-  Move(start, target, shape, length)
-}
-
-fn Move.is_fading(self) -> Bool { @shape is :fade and @played < @length }
-
-// Silence is infinitely far down, so a fade counts it as the fader's lowest mark.
-fn fade_end(level: Decibels) -> Decibels {
-  if level == silence { Decibels(-96) } else { level }
-}
-
-// Returns the gain once k samples have been played.
-inline fn Move.gain_at(self, k: Int) -> Gain {
-  require k >= 0
-  claim result.bits < 4 << 24
-
-  target = @target.gain()
-  if k >= @length { return target }
-
-  // A fade's first level needn't convert back to the gain that it came from.
-  if k == 0 { return @start }
-
-  match @shape {
-    :ramp => Gain { bits: u32(interpolate(@start.bits, target.bits, k, @length)) }
-    :fade => {
-      gain = @level_at(k).to_gain()
-      Gain { bits: gain.bits.clamp(min(@start.bits, target.bits), max(@start.bits, target.bits)) }
-    }
-  }
-}
-
-// Returns a fade's level once k samples have been played.
-inline fn Move.level_at(self, k: Int) -> Decibels {
-  require 0 <= k < @length
-
-  Decibels { bits: i32(interpolate(@first.bits, @last.bits, k, @length)) }
-}
-
-// Returns the number that's k / length of the way from first to last, rounded to the nearest.
-inline fn interpolate(first: Int, last: Int, k: Int, length: u32) -> Int {
-  // A fader's gains and levels are this small, so even the longest move needs only 64 bits.
-  require -1 << 26 <= first <= 1 << 26, -1 << 26 <= last <= 1 << 26
-  require 0 <= k < length
-  claim result == first + nearest((last - first) * k, length)
-  claim min(first, last) <= result <= max(first, last)
-
-  first + ((last - first) * k + length / 2).floor_div(length)
 }

@@ -15,33 +15,44 @@ type Move {
   first: Decibels,
   last: Decibels,
 } where played <= length
+  // Every gain lies between two of a fader's, so it leaves callers the same two bits of headroom.
   claim @start.bits < 4 << 24
+  // The first level stands for the starting gain, so a fade doesn't jump or turn as it sets off.
   claim @first == fade_end(@start.to_decibels()) or @first.to_gain() == @start
+  // So a fade's levels are small enough for `interpolate`, even if it took over another's.
   claim -1 << 26 <= @first.bits <= 1 << 26
+  // The last level is never stale, so a fade's levels head for the gain that it lands on.
   claim @last == fade_end(@target.level())
 
-fn Move.new(start: Gain, target: Fader, shape: Shape, length: u32) -> Move {
+fn Move.new(start: Gain, first: Decibels, target: Fader, shape: Shape, length: u32) -> Move {
   proved require start.bits < 4 << 24
+  proved require first == fade_end(start.to_decibels()) or first.to_gain() == start
+  proved require -1 << 26 <= first.bits <= 1 << 26
 
-  (first, last) = (fade_end(start.to_decibels()), fade_end(target.level()))
-  Move { start, target, shape, length, played: 0, first, last }
+  Move { start, target, shape, length, played: 0, first, last: fade_end(target.level()) }
 }
 
-// Returns the move that takes over from where this one has got to.
+// Returns a move of no length, which has already landed on this step.
+fn Move.at_rest(setting: Fader) -> Move {
+  gain = setting.gain()
+  Move(gain, fade_end(gain.to_decibels()), setting, :ramp, 0)
+}
+
+// Returns the move that takes over from where this one has got to. Every request goes through here.
 fn Move.redirected(self, target: Fader, shape: Shape, length: u32) -> Move {
   start = @gain_at(@played)
+  Move(start, @next_first_level(start, shape), target, shape, length)
+}
 
-  // A quiet gain stands for many levels, so a fade that went by the gain would lose its progress.
-  if shape is :fade and @is_fading() {
-    (first, last) = (@level_at(@played), fade_end(target.level()))
-
-    // The level runs on while the gain is held, as it is in a fade to off from below -96 dB.
-    if first.to_gain() == start {
-      return Move { start, target, shape, length, played: 0, first, last }
-    }
-  }
-
-  Move(start, target, shape, length)
+// Returns the first level of the move that takes over, which is usually that of the present gain.
+//
+// But a quiet gain stands for many levels, so a fade that replaced a fade would lose its progress.
+// It starts from the level that was reached instead, if that converts to the present gain. It may
+// not, since the level runs on while the gain is held, as in a fade to off from below -96 dB.
+inline fn Move.next_first_level(self, present: Gain, next_shape: Shape) -> Decibels {
+  reached = if next_shape is :fade and @is_fading() { @level_at(@played) } else { none }
+  if reached is some(level) and level.to_gain() == present { return level }
+  fade_end(present.to_decibels())
 }
 
 fn Move.is_fading(self) -> Bool { @shape is :fade and @played < @length }

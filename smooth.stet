@@ -23,7 +23,7 @@ pub fn SmoothFader.new(setting: Fader) -> SmoothFader {
   claim result.gain() == setting.gain() and result.samples_left() == 0
   claim never allocates
 
-  SmoothFader { setting, is_muted: false, move: Move(setting.gain(), setting, :ramp, 0) }
+  SmoothFader { setting, is_muted: false, move: Move.at_rest(setting) }
 }
 
 // Returns the gain of the last sample, or the gain that it rests at.
@@ -42,7 +42,8 @@ pub fn SmoothFader.samples_left(self) -> u32 {
 }
 
 // Sets off from the present gain, to reach the target's in `length` samples. This replaces any move
-// that's under way. While the fader is muted, it changes only the setting.
+// that's under way. A fade that replaces a fade carries on from the level that it had reached, if
+// that converts to the present gain. While the fader is muted, this changes only the setting.
 pub fn SmoothFader.move_to(edit self, target: Fader, shape: Shape, length: u32) {
   claim @setting == target and @is_muted == old @is_muted
   claim if @is_muted { @move == old @move }
@@ -72,7 +73,7 @@ pub fn SmoothFader.mute(edit self, length: u32) {
   claim never allocates
 
   if @is_muted and @samples_left() <= length { return }
-  @move = Move(@gain(), Fader { step: 0 }, :ramp, length)
+  @move = @move.redirected(Fader { step: 0 }, :ramp, length)
   @is_muted = true
 }
 
@@ -84,7 +85,7 @@ pub fn SmoothFader.unmute(edit self, length: u32) {
   claim never allocates
 
   if not @is_muted { return }
-  @move = Move(@gain(), @setting, :ramp, length)
+  @move = @move.redirected(@setting, :ramp, length)
   @is_muted = false
 }
 

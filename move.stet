@@ -20,14 +20,14 @@ type Move {
   // The first level stands for the starting gain, so a fade doesn't jump or turn as it sets off.
   claim @first == fade_end(@start.to_decibels()) or @first.to_gain() == @start
   // So a fade's levels are small enough for `interpolate`, even if it took over another's.
-  claim -1 << 26 <= @first.bits <= 1 << 26
+  claim -point_limit <= @first.bits <= point_limit
   // The last level is never stale, so a fade's levels head for the gain that it lands on.
   claim @last == fade_end(@target.level())
 
 fn Move.new(start: Gain, first: Decibels, target: Fader, shape: Shape, length: u32) -> Move {
   proved require start.bits < 4 << 24
   proved require first == fade_end(start.to_decibels()) or first.to_gain() == start
-  proved require -1 << 26 <= first.bits <= 1 << 26
+  proved require -point_limit <= first.bits <= point_limit
 
   Move { start, target, shape, length, played: 0, first, last: fade_end(target.level()) }
 }
@@ -89,10 +89,14 @@ inline fn Move.level_at(self, k: Int) -> Decibels {
   Decibels { bits: i32(interpolate(@first.bits, @last.bits, k, @length)) }
 }
 
+// A fader's gains and levels are this small, so even the longest move needs only 64 bits.
+const point_limit = 1 << 26
+
+// A point on a move's line: the bits of a ramp's gain, or of a fade's level.
+type Point = Int where -point_limit <= it <= point_limit
+
 // Returns the number that's k / length of the way from first to last, rounded to the nearest.
-inline fn interpolate(first: Int, last: Int, k: Int, length: u32) -> Int {
-  // A fader's gains and levels are this small, so even the longest move needs only 64 bits.
-  require -1 << 26 <= first <= 1 << 26, -1 << 26 <= last <= 1 << 26
+inline fn interpolate(first: Point, last: Point, k: Int, length: u32) -> Int {
   require 0 <= k < length
   claim result == first + nearest((last - first) * k, length)
   claim min(first, last) <= result <= max(first, last)

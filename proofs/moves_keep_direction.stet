@@ -28,8 +28,7 @@ spec fn is_between(from: Int, middle: Int, to: Int) -> Bool {
   from <= middle <= to or from >= middle >= to
 }
 
-proof fn line_keeps_its_direction(first: Int, last: Int, j: Int, k: Int, length: u32) {
-  require -1 << 26 <= first <= 1 << 26, -1 << 26 <= last <= 1 << 26
+proof fn line_keeps_its_direction(first: Point, last: Point, j: Int, k: Int, length: u32) {
   require 0 <= j <= k < length
   claim is_between(interpolate(first, last, j, length), interpolate(first, last, k, length), last)
 }

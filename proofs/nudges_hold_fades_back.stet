@@ -68,8 +68,7 @@ proof fn starts_no_further_on(fader: SmoothFader) {
   gains_keep_order(fade.level_at(fade.played), fade.last)
 }
 
-proof fn rest_of_a_line(first: Int, last: Int, played: u32, k: Int, length: u32) {
-  require -1 << 26 <= first <= 1 << 26, -1 << 26 <= last <= 1 << 26
+proof fn rest_of_a_line(first: Point, last: Point, played: u32, k: Int, length: u32) {
   require k >= 0, played + k < length
 
   spec rest = interpolate(interpolate(first, last, played, length), last, k, length - played)
@@ -87,23 +86,19 @@ proof fn rest_of_a_line(first: Int, last: Int, played: u32, k: Int, length: u32)
 }
 
 // How far a line's rounded point is above its exact one, times its length.
-spec fn error(first: Int, last: Int, k: Int, length: u32) -> Int {
-  require -1 << 26 <= first <= 1 << 26, -1 << 26 <= last <= 1 << 26
+spec fn error(first: Point, last: Point, k: Int, length: u32) -> Int {
   require 0 <= k < length
   claim -length < 2 * result <= length
 
   (interpolate(first, last, k, length) - first) * length - (last - first) * k
 }
 
-proof fn longer_line_lags(first: Int, last: Int, k: Int, short: u32, long: u32) {
-  require -1 << 26 <= first <= 1 << 26, -1 << 26 <= last <= 1 << 26
+proof fn longer_line_lags(first: Point, last: Point, k: Int, short: u32, long: u32) {
   require 0 <= k < short <= long
   claim is_between(first, interpolate(first, last, k, long), interpolate(first, last, k, short))
 }
 
-proof fn lines_keep_order(a: Int, b: Int, c: Int, d: Int, k: Int, length: u32) {
-  require -1 << 26 <= a <= 1 << 26, -1 << 26 <= b <= 1 << 26
-  require -1 << 26 <= c <= 1 << 26, -1 << 26 <= d <= 1 << 26
+proof fn lines_keep_order(a: Point, b: Point, c: Point, d: Point, k: Int, length: u32) {
   require 0 <= k < length
   claim if a <= c and b <= d { interpolate(a, b, k, length) <= interpolate(c, d, k, length) }
   claim if a >= c and b >= d { interpolate(a, b, k, length) >= interpolate(c, d, k, length) }

@@ -17,6 +17,8 @@ part move
 part nudge
 part smooth
 part smooth_spec
+part proofs/conversions
+part proofs/lines
 part proofs/moves_keep_direction
 part proofs/nudges_hold_fades_back
 

@@ -1,4 +1,7 @@
 // Laws that relate several calls.
+//
+// One more, that a higher level never has a lower gain, is `gain_rises_with_level` in
+// proofs/conversions.stet. It's there because the package's own proofs need it.
 
 import ./base2
 import ./decibels { Decibels, Fader, FullScale, Gain, Number, SmoothFader, Step, top_step }
@@ -19,27 +22,21 @@ pub proof fn gains_are_the_plain_versions(level: Decibels) {
   same_as_plain.powers_agree(decibels.exponent_of(level))
 }
 
-// A fader has few enough steps to try them all. The build does that as it makes `tried`, since it
-// tests this `where` then, and it stops if any step fails.
-type Tried { last: Step } where every step in 0..=last { round_trip(step) == step }
+// A fader has few enough steps to try them all. The build does that as it makes `tried_steps`,
+// since it tests this `where` then, and it stops if any step fails.
+type TriedSteps { last: Step } where every step in 0..=last { step_after_round_trip(step) == step }
 
-const tried: Tried = Tried { last: top_step }
+const tried_steps: TriedSteps = TriedSteps { last: top_step }
 
-fn round_trip(step: Step) -> Int { Fader.nearest(Fader { step }.gain().to_decibels()).step }
+fn step_after_round_trip(step: Step) -> Int {
+  Fader.nearest(Fader { step }.gain().to_decibels()).step
+}
 
 // Every step converted to a gain and back rounds to the same step.
 pub proof fn a_step_survives_the_round_trip(fader: Fader) {
   claim Fader.nearest(fader.gain().to_decibels()) == fader
 
-  prove tried.last == top_step
-}
-
-// A higher level never has a lower gain.
-pub proof fn gain_rises_with_level(low: Decibels, high: Decibels) {
-  require low.bits <= high.bits
-  claim low.to_gain().bits <= high.to_gain().bits
-
-  base2.power_rises(decibels.exponent_of(low), decibels.exponent_of(high))
+  prove tried_steps.last == top_step
 }
 
 // Raising a fader never lowers its gain.
@@ -47,7 +44,7 @@ pub proof fn raising_a_fader_never_lowers_its_gain(fader: Fader, steps: Int) {
   require steps >= 0
   claim fader.gain().bits <= fader.moved(steps).gain().bits
 
-  gain_rises_with_level(fader.level(), fader.moved(steps).level())
+  decibels.gain_rises_with_level(fader.level(), fader.moved(steps).level())
 }
 
 // Each step has more gain than those below it, so no part of a fader's travel is dead.
@@ -55,7 +52,7 @@ pub proof fn a_higher_step_has_more_gain(low: Fader, high: Fader) {
   require low.step < high.step
   claim low.gain().bits < high.gain().bits
 
-  gain_rises_with_level(low.level(), high.level())
+  decibels.gain_rises_with_level(low.level(), high.level())
 
   // If two steps had the same gain, they couldn't both come back from it.
   a_step_survives_the_round_trip(low)
@@ -115,7 +112,7 @@ pub proof fn only_the_faintest_levels_have_zero_gain(level: Decibels) {
 
   // The last muted level rounds to zero, so all those below it do. The prover finds the other half.
   spec last = Decibels { bits: -9_864_151 }
-  if level.bits <= last.bits { gain_rises_with_level(level, last) }
+  if level.bits <= last.bits { decibels.gain_rises_with_level(level, last) }
 }
 
 // A level saturates only if its gain is over 256, which is at 3,156,528.3 units.

@@ -8,6 +8,8 @@ import ./decibels { Decibels, Fader, FullScale, Gain, Number, SmoothFader, Step,
 import ./proofs/same_as_plain
 import ./sweep/plain
 
+// ---- Conversions and meters ----
+
 // However the package is tuned, every gain has the level that the plain version gives it.
 pub proof fn levels_are_the_plain_versions(gain: Gain) {
   claim gain.to_decibels().bits == plain.level_of(gain.bits)
@@ -21,6 +23,56 @@ pub proof fn gains_are_the_plain_versions(level: Decibels) {
 
   same_as_plain.powers_agree(decibels.exponent_of(level))
 }
+
+// A higher gain never reads as a lower level.
+pub proof fn level_rises_with_gain(low: Gain, high: Gain) {
+  require low.bits <= high.bits
+  claim low.to_decibels().bits <= high.to_decibels().bits
+
+  if low.bits > 0 { base2.logarithm_rises(low.bits, high.bits) }
+}
+
+// A level is muted only if its gain is under half a unit, which is at -9,864,150.9 units.
+pub proof fn only_the_faintest_levels_have_zero_gain(level: Decibels) {
+  claim (level.to_gain().bits == 0) == (level.bits <= -9_864_151)
+
+  // The last muted level rounds to zero, so all those below it do. The prover finds the other half.
+  spec last = Decibels { bits: -9_864_151 }
+  if level.bits <= last.bits { decibels.gain_rises_with_level(level, last) }
+}
+
+// A level saturates only if its gain is over 256, which is at 3,156,528.3 units.
+pub proof fn only_the_loudest_levels_saturate(level: Decibels) {
+  claim (level.to_gain().bits == 0xffff_ffff) == (level.bits > 3_156_528)
+}
+
+// A number that's in range reads back just as it was written.
+pub proof fn a_number_survives_the_round_trip(number: Number) {
+  require -32_768 < number < 32_768
+  claim Decibels(number).number() == number
+}
+
+// A louder peak never reads lower on a meter, whatever its full scale is.
+pub proof fn a_louder_peak_never_reads_lower(low: u32, high: u32, full_scale: FullScale) {
+  require low <= high
+
+  spec quiet = Gain.from_ratio(low, full_scale)
+  spec loud = Gain.from_ratio(high, full_scale)
+
+  claim quiet.to_decibels().bits <= loud.to_decibels().bits
+
+  level_rises_with_gain(quiet, loud)
+}
+
+// A peak at full scale reads exactly 0 dB.
+pub proof fn full_scale_reads_0_db(full_scale: FullScale) {
+  claim Gain.from_ratio(full_scale, full_scale).to_decibels().bits == 0
+
+  prove Gain.from_ratio(full_scale, full_scale).bits == 1 << 24
+  prove base2.logarithm(1 << 24) == 24 << 24
+}
+
+// ---- Faders ----
 
 // A fader has few enough steps to try them all. The build does that as it makes `tried_steps`,
 // since it tests this `where` then, and it stops if any step fails.
@@ -67,58 +119,12 @@ pub proof fn only_off_has_zero_gain(fader: Fader) {
   a_step_survives_the_round_trip(fader)
 }
 
-// A higher gain never reads as a lower level.
-pub proof fn level_rises_with_gain(low: Gain, high: Gain) {
-  require low.bits <= high.bits
-  claim low.to_decibels().bits <= high.to_decibels().bits
-
-  if low.bits > 0 { base2.logarithm_rises(low.bits, high.bits) }
-}
-
-// A louder peak never reads lower on a meter, whatever its full scale is.
-pub proof fn a_louder_peak_never_reads_lower(low: u32, high: u32, full_scale: FullScale) {
-  require low <= high
-
-  spec quiet = Gain.from_ratio(low, full_scale)
-  spec loud = Gain.from_ratio(high, full_scale)
-
-  claim quiet.to_decibels().bits <= loud.to_decibels().bits
-
-  level_rises_with_gain(quiet, loud)
-}
-
-// A number that's in range reads back just as it was written.
-pub proof fn a_number_survives_the_round_trip(number: Number) {
-  require -32_768 < number < 32_768
-  claim Decibels(number).number() == number
-}
-
 // A fader at 0 dB leaves the audio exactly as it is.
 pub proof fn a_fader_at_0_db_changes_nothing(sample: i32) {
   claim Fader.nearest(Decibels(0)).gain().apply(sample) == sample
 }
 
-// And a peak at full scale reads exactly 0 dB.
-pub proof fn full_scale_reads_0_db(full_scale: FullScale) {
-  claim Gain.from_ratio(full_scale, full_scale).to_decibels().bits == 0
-
-  prove Gain.from_ratio(full_scale, full_scale).bits == 1 << 24
-  prove base2.logarithm(1 << 24) == 24 << 24
-}
-
-// A level is muted only if its gain is under half a unit, which is at -9,864,150.9 units.
-pub proof fn only_the_faintest_levels_have_zero_gain(level: Decibels) {
-  claim (level.to_gain().bits == 0) == (level.bits <= -9_864_151)
-
-  // The last muted level rounds to zero, so all those below it do. The prover finds the other half.
-  spec last = Decibels { bits: -9_864_151 }
-  if level.bits <= last.bits { decibels.gain_rises_with_level(level, last) }
-}
-
-// A level saturates only if its gain is over 256, which is at 3,156,528.3 units.
-pub proof fn only_the_loudest_levels_saturate(level: Decibels) {
-  claim (level.to_gain().bits == 0xffff_ffff) == (level.bits > 3_156_528)
-}
+// ---- Smooth faders ----
 
 // Cutting a block in two changes no sample, and leaves the fader just the same. So nor does any
 // other way of cutting it.
@@ -171,6 +177,8 @@ pub proof fn a_move_never_turns_back_or_overshoots(fader: SmoothFader, sooner: S
   decibels.keeps_its_direction(fader, sooner, later)
 }
 
+// ---- Nudges ----
+
 // Any two faders that are on stay as far apart in level, to within a level's rounding.
 pub fn a_nudge_keeps_the_balance(
   group: [SmoothFader],
@@ -210,6 +218,10 @@ pub fn a_nudge_does_no_more_than_was_asked(
 
 // A nudge down never makes a fade-in louder than it would have been, nor a nudge up a fade-out
 // quieter, by more than rounding: no level has a gain that's strictly between the two.
+//
+// `level` is the one that might lie between. It's a parameter so that the claim covers every level,
+// and the lemma can be given it. The answer is a ProofOnly because it's worked out by spec
+// functions such as `gain_after`, which can't be run.
 pub fn a_nudge_against_a_fade_never_hurries_it(
   group: [SmoothFader],
   tenths: Int,

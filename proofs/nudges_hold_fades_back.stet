@@ -29,25 +29,28 @@ internal proof fn holds_a_fade_back(
 
   (fade, next) = (before.move, after.move)
   if next != fade {
+    // Both fades go from the present gain to their targets, and the new one has no further to go.
+    // That settles it at the start, and wherever the old fade has its target's gain.
     keeps_its_direction(before, 0, k)
     keeps_its_direction(after, 0, k)
     gain_rises_with_level(fade.last, next.last)
     prove after.gain_after(0) == before.gain()
     if 0 < k < before.samples_left() and before.gain() != before.setting.gain() {
-      reached = fade.level_at(fade.played)
+      (first, last) = (fade.first.bits, fade.last.bits)
+      reached = fade.level_at(fade.played).bits
+
+      // The new fade starts no further on than the level that the old one had reached.
       starts_no_further_on(before)
-      line_keeps_its_direction(
-        fade.first.bits,
-        fade.last.bits,
-        fade.played,
-        fade.played + k,
-        fade.length,
-      )
-      rest_of_a_line_stays_close(fade.first.bits, fade.last.bits, fade.played, k, fade.length)
-      longer_line_lags(reached.bits, fade.last.bits, k, before.samples_left(), next.length)
-      lines_keep_order(
-        next.first.bits, next.last.bits, reached.bits, fade.last.bits, k, next.length,
-      )
+      line_keeps_its_direction(first, last, fade.played, fade.played + k, fade.length)
+
+      // A line from there to the old end is within a unit of the old fade. Stretched to the new
+      // length it lags, and the new fade is no further on than that, since neither of its ends is.
+      rest_of_a_line_stays_close(first, last, fade.played, k, fade.length)
+      longer_line_lags(reached, last, k, before.samples_left(), next.length)
+      lines_keep_order(next.first.bits, next.last.bits, reached, last, k, next.length)
+
+      // So the new fade's level is at most a unit ahead, and `level` can't be strictly between the
+      // two. Gains keep that order, and the old fade's stop at that of its last level.
       gain_rises_with_level(fade.level_at(fade.played + k), level)
       gain_rises_with_level(level, next.level_at(k))
       gain_rises_with_level(level, fade.last)

@@ -25,7 +25,7 @@ demo/ is a four-channel desk that plays tones through smooth faders, and prints 
 |-|-|-|
 | `Gain` | `bits`, unsigned Q8.24 | From `zero_gain`, through `unity_gain`, to `max_gain`, just under 256. Apart from zero, they run from -144.49 dB to +48.16 dB. |
 | `Decibels` | `bits`, signed Q16.16 | ±32,768 dB. The lowest value is `silence`, which prints as `-inf dB`. |
-| `Fader` | `step`, from 0 to `top_step` (1,081) | Step 0 is off. The rest run from -96 dB to +12 dB in steps of 0.1 dB, with 0 dB at `unity_step`. |
+| `Fader` | `step`, from 0 to `top_step` (1,081) | Step 0 is `off`. The rest run from -96 dB to +12 dB in steps of 0.1 dB, with 0 dB at `unity_step`. |
 
 All three compare with `<` and `==`.
 

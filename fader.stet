@@ -9,8 +9,10 @@ part of decibels
 
 const steps_per_decibel = 10
 
-// Step 0 is off, and step 1 is -96 dB.
-pub const unity_step = 1 + 96 * steps_per_decibel
+// The lowest step that's on, which is marked -96 dB. Only off is below it.
+const lowest_step = 1
+
+pub const unity_step = lowest_step + 96 * steps_per_decibel
 pub const top_step = unity_step + 12 * steps_per_decibel
 
 pub type Step = Int where 0 <= it <= top_step
@@ -18,6 +20,11 @@ pub type Step = Int where 0 <= it <= top_step
 pub data Fader { step: Step }
 
 pub Fader is Ordered
+
+// The position below the lowest step. Its level is silence, and its gain is zero.
+pub const off: Fader = Fader { step: 0 }
+
+const lowest_level: Decibels = Fader { step: lowest_step }.level()
 
 // Returns the step nearest to a level, or the higher one in a tie. A level above the top gives the
 // top, and one that's more than half a step below -96 dB gives off.
@@ -31,7 +38,7 @@ pub fn Fader.nearest(level: Decibels) -> Fader {
   claim never allocates
 
   steps = shift_rounded(Int(level.bits) * steps_per_decibel, level_fraction_bits)
-  Fader { step: (unity_step + steps).clamp(0, top_step) }
+  Fader { step: (unity_step + steps).clamp(off.step, top_step) }
 }
 
 // Returns the level that's marked at this step, which for off is silence.
@@ -40,7 +47,7 @@ pub fn Fader.level(self) -> Decibels {
   claim if @step > 0 { result.bits == nearest((@step - 961) * (1 << 16), 10) }
   claim never allocates
 
-  if @step == 0 { return silence }
+  if self == off { return silence }
   scaled = (@step - unity_step) * (1 << level_fraction_bits)
   Decibels { bits: i32((scaled + steps_per_decibel / 2).floor_div(steps_per_decibel)) }
 }
@@ -74,5 +81,5 @@ pub fn Fader.moved(self, steps: Int) -> Fader {
   claim result.step == (@step + steps).clamp(0, top_step)
   claim never allocates
 
-  Fader { step: @step + steps.clamp(-@step, top_step - @step) }
+  Fader { step: @step + steps.clamp(off.step - @step, top_step - @step) }
 }

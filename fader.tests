@@ -10,8 +10,9 @@ test "the fader is off, and then marked from -96 dB to +12 dB in tenths" {
   expect Fader { step: top_step }.level() == Decibels(12)
 }
 
-test "off is zero gain, and 0 dB is unity" {
-  expect Fader { step: 0 }.gain() == zero_gain
+test "off is step 0 and has zero gain, and 0 dB is unity" {
+  expect decibels.off == Fader { step: 0 }
+  expect decibels.off.gain() == zero_gain
   expect Fader { step: decibels.unity_step }.gain() == unity_gain
 }
 

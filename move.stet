@@ -59,7 +59,7 @@ fn Move.is_fading(self) -> Bool { @shape is :fade and @played < @length }
 
 // Silence is infinitely far down, so a fade counts it as the fader's lowest mark.
 fn fade_end(level: Decibels) -> Decibels {
-  if level == silence { Decibels(-96) } else { level }
+  if level == silence { lowest_level } else { level }
 }
 
 // Returns the gain once k samples have been played.

@@ -36,9 +36,9 @@ fn allowed_steps(group: [SmoothFader], tenths: Int) -> Int {
     invariant is_any_on == group[..at].any(earlier => earlier.setting.step > 0)
     invariant is_any_on or steps == tenths
 
+    if fader.setting == off { continue }
     step = fader.setting.step
-    if step == 0 { continue }
-    steps = steps.clamp(1 - step, top_step - step)
+    steps = steps.clamp(lowest_step - step, top_step - step)
     is_any_on = true
   }
 
@@ -47,7 +47,7 @@ fn allowed_steps(group: [SmoothFader], tenths: Int) -> Int {
 
 fn SmoothFader.nudge(edit self, steps: Int, length: u32) {
   // Off is silence, and no boost brings that back.
-  if @setting.step == 0 { return }
+  if @setting == off { return }
 
   shape: Shape = if @move.is_fading() { :fade } else { :ramp }
   @move_to(@setting.moved(steps), shape, max(@samples_left(), length))

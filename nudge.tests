@@ -1,7 +1,5 @@
 import arrays
-import ./decibels { Decibels, Fader, Number, Shape, SmoothFader, nudge }
-
-const off: Fader = Fader { step: 0 }
+import ./decibels { Decibels, Fader, Number, Shape, SmoothFader, nudge, off }
 
 fn mark(number: Number) -> Fader { Fader.nearest(Decibels(number)) }
 

@@ -1,7 +1,8 @@
 // A fader whose gain changes a sample at a time, so that moving it doesn't click.
 //
 // These are the calls that a user makes. move.stet works out the gains, and smooth_spec.stet has
-// the formulas that the claims hold them to.
+// the formulas that the claims hold them to. The claims spell out that off is step 0, so that they
+// don't share a mistaken constant with the code.
 
 part of decibels
 
@@ -73,7 +74,7 @@ pub fn SmoothFader.mute(edit self, length: u32) {
   claim never allocates
 
   if @is_muted and @samples_left() <= length { return }
-  @move = @move.redirected(Fader { step: 0 }, :ramp, length)
+  @move = @move.redirected(off, :ramp, length)
   @is_muted = true
 }
 

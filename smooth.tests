@@ -1,7 +1,6 @@
 import random
-import ./decibels { Decibels, Fader, Gain, Number, Shape, SmoothFader, top_step, zero_gain }
+import ./decibels { Decibels, Fader, Gain, Number, Shape, SmoothFader, off, top_step, zero_gain }
 
-const off: Fader = Fader { step: 0 }
 const longest: u32 = 4_294_967_295
 
 fn mark(number: Number) -> Fader { Fader.nearest(Decibels(number)) }

@@ -33,7 +33,7 @@ fn main() {
   time_fader("at rest", resting)
   for shape in Shape.all {
     var moving = copy resting
-    moving.move_to(Fader { step: 0 }, shape, sample_count)
+    moving.move_to(decibels.off, shape, sample_count)
     time_fader("in a {shape.name}", moving)
   }
 }

@@ -31,7 +31,7 @@ test "with a full-scale input, the meter reads what the fader is set to" {
 
 test "a fader that's off lets nothing through" (sample: Sample) {
   var desk = Desk {}
-  desk.channels[0].fader = SmoothFader(Fader { step: 0 })
+  desk.channels[0].fader = SmoothFader(decibels.off)
   desk.master.fader = SmoothFader(Fader { step: decibels.top_step })
   expect desk.mix(on_first_channel(sample)) == steady(0)
   expect desk.channels[0].meter == silence and desk.master.meter == silence
@@ -88,7 +88,7 @@ test "a move, a mute and an unmute each ramp over 480 samples, on a channel or t
     match request {
       "mute" => strip.mute()
       "unmute" => strip.unmute()
-      else => strip.move_to(Fader { step: 0 })
+      else => strip.move_to(decibels.off)
     }
 
     expect desk.mix(on_first_channel(4800)) == slope(from, to)

@@ -32,7 +32,7 @@ fn main() {
 
   mixer.channels[0].move_to(Fader.nearest(Decibels(-6)))
   mixer.channels[2].move_to(Fader.nearest(Decibels(9.5)))
-  mixer.channels[3].move_to(Fader { step: 0 })
+  mixer.channels[3].move_to(decibels.off)
   play("The bass comes down, the voice goes up and the bell is off", edit mixer)
 
   mixer.master.move_to(mixer.master.fader.setting.moved(1000))

@@ -10,7 +10,7 @@ stet new . tool empty
 stet add "$package" audio/decibels
 rm -f src/*.tests
 cat > src/main.stet <<'END'
-import audio/decibels { Fader, Gain, Shape, SmoothFader, nudge }
+import audio/decibels { Fader, Gain, Shape, SmoothFader, nudge, off }
 
 pub fn callback(edit fader: SmoothFader, edit samples: [i32], to: Fader, shape: Shape, n: u32) {
   claim never panics
@@ -43,7 +43,7 @@ pub fn nudge_pair(edit kick: SmoothFader, edit snare: SmoothFader, tenths: Int, 
 }
 
 fn main() {
-  var fader = SmoothFader(Fader { step: 0 }), samples = [i32(1); 8]
+  var fader = SmoothFader(off), samples = [i32(1); 8]
   callback(edit fader, edit samples, Fader { step: 1 }, :fade, 100)
   var group = [fader; 8]
   _ = nudge_in_callback(edit group, 20, 100)

@@ -1,6 +1,6 @@
 // The reference is double-precision floating point, which has 29 more bits than an exponent.
 
-import ./sweep/plain
+import ./models/plain
 
 const one = 1 << 24
 

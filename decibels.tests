@@ -1,5 +1,5 @@
-import ./sweep/plain
-import ./sweep/reference
+import ./models/plain
+import ./models/reference
 
 fn level_bits(gain: u32) -> i32 { Gain { bits: gain }.to_decibels().bits }
 fn gain_bits(decibels: i32) -> u32 { Decibels { bits: decibels * 65_536 }.to_gain().bits }

@@ -1,4 +1,4 @@
-import ./sweep/plain
+import ./models/plain
 import ./decibels { Decibels, Fader, Number, silence, top_step, unity_gain, zero_gain }
 
 test "the fader is off, and then marked from -96 dB to +12 dB in tenths" {

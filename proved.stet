@@ -6,7 +6,7 @@
 import ./base2
 import ./decibels { Decibels, Fader, FullScale, Gain, Number, SmoothFader, Step, top_step }
 import ./proofs/same_as_plain
-import ./sweep/plain
+import ./models/plain
 
 // ---- Conversions and meters ----
 

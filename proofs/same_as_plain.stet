@@ -1,7 +1,7 @@
-// Why the loops in sweep/plain.stet give what base2's are claimed to. They agree after each pass.
+// Why the loops in models/plain.stet give what base2's are claimed to. They agree after each pass.
 
 import ../base2
-import ../sweep/plain
+import ../models/plain
 
 pub proof fn logarithms_agree(n: u32) {
   require n > 0

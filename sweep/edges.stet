@@ -6,8 +6,8 @@
 import decibels { Decibels, Fader, Gain, SmoothFader, top_step }
 import random
 import ./loops
-import ./plain
-import ./plain_fader { PlainFader }
+import ../models/plain
+import ../models/plain_fader { PlainFader }
 
 // Sizes run from empty to past three whole rows, so every lane and every size of tail is used.
 const largest_block = 100

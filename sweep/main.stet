@@ -8,8 +8,8 @@
 import decibels { Decibels, Gain }
 import parallel
 import ./loops
-import ./plain
-import ./reference
+import ../models/plain
+import ../models/reference
 
 // Each block overlaps the next by one input, so that every pair of neighbors is compared.
 const stride = 1 << 14

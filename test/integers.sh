@@ -1,6 +1,6 @@
 #!/bin/sh
 # The package uses integers alone, so it gives the same bits on every machine. Only the tests and
-# the sweep's reference may use floating point.
+# models/reference.stet may use floating point.
 #
 # This reads the source and not the machine code, where a compiler may use floats to count zeros.
 set -e

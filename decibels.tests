@@ -1,4 +1,5 @@
 import ./models/plain
+import ./models/plain_arithmetic
 import ./models/reference
 
 fn level_bits(gain: u32) -> i32 { Gain { bits: gain }.to_decibels().bits }
@@ -179,21 +180,19 @@ test reading_of_32_bits {
   0x8000_0000 => "0.00 dB"
 }
 
-// These two work their answers out in 128 bits, straight from the formats.
 test "a gain of any size scales a sample of any size" (gain: u32, sample: i32, shift: u8) {
   small = sample >> Int(shift % 32)
   for zeros in 0..32 {
     bits = (gain | 0x8000_0000) >> zeros
-    exact = (i128(small) * i128(bits) + (1 << 23)) >> 24
-    expect i128(Gain { bits }.apply(small)) == exact.clamp(-1 << 31, (1 << 31) - 1)
+    expect Gain { bits }.apply(small) == plain_arithmetic.product(small, bits)
   }
 }
 
 test "a ratio is the nearest gain, whether or not full scale is a power of two" (amplitude: u32) {
   for power in 0..32 {
     for full_scale in max((1 << power) - 1, 1)..=(1 << power) + 1 {
-      exact = ((i128(amplitude) << 25) + i128(full_scale)) / (2 * i128(full_scale))
-      expect i128(Gain.from_ratio(amplitude, u32(full_scale)).bits) == min(exact, 0xffff_ffff)
+      right = plain_arithmetic.ratio(amplitude, u32(full_scale))
+      expect Gain.from_ratio(amplitude, u32(full_scale)).bits == right
     }
   }
 }

@@ -7,6 +7,7 @@ import decibels { Decibels, Fader, Gain, SmoothFader, top_step }
 import random
 import ./loops
 import ../models/plain
+import ../models/plain_arithmetic { product, ratio }
 import ../models/plain_fader { PlainFader }
 
 // Sizes run from empty to past three whole rows, so every lane and every size of tail is used.
@@ -189,15 +190,6 @@ fn check_smooth_block(edit rng: random.Rng, edit fader: SmoothFader, edit model:
     right = List.filled_by(size, i => product(samples[i], right_gains[i].bits))
     compare("play", output, right, i => "{samples[i]} times {right_gains[i].bits}")
   }
-}
-
-// These two work their answers out in 128 bits, straight from the formats.
-fn ratio(peak: u32, full_scale: u32) -> u32 {
-  u32(min(((i128(peak) << 25) + i128(full_scale)) / (2 * i128(full_scale)), 0xffff_ffff))
-}
-
-fn product(sample: i32, gain: u32) -> i32 {
-  i32(((i128(sample) * i128(gain) + (1 << 23)) >> 24).clamp(-1 << 31, (1 << 31) - 1))
 }
 
 fn compare<T: Equal>(call: Str, found: [T], right: [T], input_at: fn(Int) -> Text) {

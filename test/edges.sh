@@ -2,7 +2,7 @@
 # Built loops and slices are right at the ends of each range, in any lane, with and without AVX-512.
 # So are the smooth fader and the nudge.
 set -e
-stet build sweep/edges.stet -o tmp/edges
+stet build checks/edges.stet -o tmp/edges
 tmp/edges
-stet build sweep/edges.stet --no-avx512 -o tmp/edges
+stet build checks/edges.stet --no-avx512 -o tmp/edges
 tmp/edges

@@ -2,5 +2,5 @@
 # Every possible input, in both directions, is within the stated error and in order, whether it's
 # converted in a slice or in a plain loop.
 set -e
-stet build sweep/main.stet -o tmp/sweep
+stet build checks/sweep.stet -o tmp/sweep
 tmp/sweep

@@ -42,5 +42,5 @@ check() {
   done
 }
 
-check sweep/edges.stet each_to_decibels each_to_gain each_metered each_applied
+check checks/edges.stet each_to_decibels each_to_gain each_metered each_applied
 check load/main.stet convert_each play gains_to_decibels decibels_to_gains

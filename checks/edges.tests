@@ -1,9 +1,5 @@
-test "a smooth fader agrees with the plain one, however its audio is cut into blocks" (seed: u32) {
+// This runs the loops unoptimized. test/edges.sh runs their vector code.
+test "loops and slices of every size give the plain answers" (seed: u32) {
   var rng = random.new(seed)
-  expect check_smooth_fader(edit rng, turns: 200) succeeds
-}
-
-test "a nudged group agrees with plain faders, whatever each is doing" (seed: u32) {
-  var rng = random.new(seed)
-  expect check_group(edit rng, turns: 100) succeeds
+  expect check_each_size(edit rng) succeeds
 }

@@ -1,6 +1,5 @@
 #!/bin/sh
 # Built loops and slices are right at the ends of each range, in any lane, with and without AVX-512.
-# So are the smooth fader and the nudge.
 set -e
 stet build checks/edges.stet -o tmp/edges
 tmp/edges

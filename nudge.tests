@@ -1,19 +1,12 @@
 import arrays
-import ./decibels { Decibels, Fader, Number, Shape, SmoothFader, nudge, off }
-
-fn mark(number: Number) -> Fader { Fader.nearest(Decibels(number)) }
+import ./decibels { Decibels, Number, Shape, SmoothFader, nudge, off }
+import ./helpers { mark, play }
 
 fn group_at(marks: [Number]) -> List<SmoothFader> { marks.map(number => SmoothFader(mark(number))) }
 
 fn rests_at(group: [SmoothFader], marks: [Number]) -> Bool {
   group.map(fader => fader.setting) == marks.map(mark)
     and group.all(fader => fader.samples_left() == 0 and fader.gain() == fader.setting.gain())
-}
-
-fn play(edit fader: SmoothFader, size: Size) -> List<i32> {
-  var samples = List.filled(size, i32(20_000))
-  fader.play(edit samples)
-  samples
 }
 
 test "a nudge ramps each fader by the same amount" {
@@ -106,23 +99,13 @@ fn fading_group() -> List<SmoothFader> {
   group
 }
 
-test "a nudge doesn't cut a longer fade short" {
+test "a nudged fade stays a fade, and takes its samples left or the nudge's length if that's more" {
+  length: u32 = each(0, 1, 2, 4)
   var group = fading_group()
-  expect nudge(edit group, 200, each(1, 0)) == 200
+  expect nudge(edit group, 200, length) == 200
   expect group[0].setting == mark(-40)
-  expect play(edit group[0], 3) == [632, 200, 200]
-}
-
-test "a fade stays a fade through a nudge that's as long as the rest of it" {
-  var group = fading_group()
-  expect nudge(edit group, 200, 2) == 200
-  expect play(edit group[0], 3) == [632, 200, 200]
-}
-
-test "a fade takes the length of a longer nudge" {
-  var group = fading_group()
-  expect nudge(edit group, 200, 4) == 200
-  expect play(edit group[0], 4) == [1125, 632, 356, 200]
+  heard = play(edit group[0], 4)
+  expect heard == if length <= 2 { [632, 200, 200, 200] } else { [1125, 632, 356, 200] }
 }
 
 test "a long nudge down doesn't make a fade-in louder" {

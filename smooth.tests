@@ -1,16 +1,8 @@
 import random
-import ./decibels { Decibels, Fader, Gain, Number, Shape, SmoothFader, off, top_step, zero_gain }
+import ./decibels { Decibels, Fader, Gain, Shape, SmoothFader, off, top_step, zero_gain }
+import ./helpers { mark, play }
 
 const longest: u32 = 4_294_967_295
-
-fn mark(number: Number) -> Fader { Fader.nearest(Decibels(number)) }
-
-// Plays one block, whose samples are all the same.
-fn play(edit fader: SmoothFader, size: Size, sample: i32 = 20_000) -> List<i32> {
-  var samples = List.filled(size, sample)
-  fader.play(edit samples)
-  samples
-}
 
 fn take_gains(edit fader: SmoothFader, size: Size) -> List<u32> {
   var gains = List.filled(size, Gain { bits: 999 })

@@ -1,7 +1,8 @@
 # decibels
-Converts between decibels and gains with integers alone, for the faders and meters of a mixing desk. The logarithm counts leading zeros, and then finds 24 fraction bits by repeated squaring. The exponential multiplies a constant for each set fraction bit, and shifts the result into range.
+This package converts between decibels and gains, for the faders and meters of a mixing desk. A fader is marked in decibels, but audio is multiplied by a gain, and a meter needs the opposite conversion. The package also has smooth faders, which move without clicks and can be nudged as a group. It uses integers alone, and it's safe to call from an audio callback.
 
-Add it to a program with `stet add PATH/TO/THIS/FOLDER audio/decibels`, and then:
+## Getting started
+Add it to a program with `stet add PATH/TO/THIS/FOLDER audio/decibels`. This program turns a sample down by 6 dB, and then meters it:
 
 ```stet
 import audio/decibels { Decibels, Fader, Gain }
@@ -18,9 +19,20 @@ fn main() {
 }
 ```
 
-demo/ is a four-channel desk that plays tones through smooth faders, and prints its meters as they move, fade and mute. To run it: `stet build demo/main.stet -o tmp/demo && tmp/demo`.
+demo/ is a four-channel desk that plays tones through smooth faders, and prints its meters as they move, fade and mute. You can run it with `stet build demo/main.stet -o tmp/demo && tmp/demo`.
 
-## Formats
+## What you can rely on
+**It's proved** that raising a fader never lowers its gain, that every step survives the trip to a gain and back, that off is silent, and that a result that's too large saturates. It's also proved that smooth faders follow their formulas and land on time, however the audio is cut into blocks, and that a nudge keeps the balance of the settings that are on. The package's own native build is checked never to allocate, apart from printing.
+
+**It's only tested** that the two conversions are as accurate as stated below, though that test tries every input. The speed, the printing and the machine code that a build makes are also only tested, and the code for arm64 has never been run.
+
+**Your program panics** if it converts between slices of different sizes, makes a `Fader` with a step that's out of range, or gives `from_ratio` a full scale of zero. It's proved that no call panics otherwise.
+
+[What's proved](#whats-proved) and [What's only tested](#whats-only-tested) have the details. Read the [warnings](#warnings) before you use mutes or nudges with long moves.
+
+## Gains, levels and faders
+Gains and levels are fixed-point numbers, and a *unit* on this page is 1 in their `bits`.
+
 | Type | Field | Range |
 |-|-|-|
 | `Gain` | `bits`, unsigned Q8.24 | From `zero_gain`, through `unity_gain`, to `max_gain`, just under 256. Apart from zero, they run from -144.49 dB to +48.16 dB. |
@@ -85,7 +97,7 @@ Each formula is rounded once, to the nearest unit, with ties going up.
 
 When a fade replaces a fade that has samples left, by a request or a nudge, its first level is the one that the old fade had reached, so long as that converts to the present gain. That's the level of the old fade's last sample, or its first level if it has played none. So asking for the rest of a fade leaves it on its course, however quiet it is.
 
-Rounding still limits a fade that's replaced very often, by requests or by nudges. Each time can shift it by half a unit of level (0.000008 dB), and those shifts can add up. At 48 kHz, that's up to 0.0008 dB a second if it's replaced in every block of 480, and 0.37 dB a second if it's replaced after every sample. A fade that's slower than that stands still until what's left of it is that steep. It still lands on time.
+Rounding limits a fade that's replaced very often, by requests or by nudges. Each time can shift it by half a unit of level (0.000008 dB), and those shifts can add up. At 48 kHz, that's up to 0.0008 dB a second if it's replaced in every block of 480, and 0.37 dB a second if it's replaced after every sample. A fade that's slower than that stands still until what's left of it is that steep. It still lands on time.
 
 ## Nudging a group
 `nudge(edit group, tenths, length)` makes a slice of smooth faders louder by some tenths of a decibel, or quieter if they're negative, and keeps their balance. It returns how far the group went, in tenths.
@@ -118,7 +130,7 @@ For some of a desk's faders, pass a part of their array, as in `edit faders[8..1
 - **A quick nudge reaches a fader in a long fade only over the rest of that fade.** If ten seconds of it are left, the group is out of balance for those ten seconds.
 
 ## Speed
-Ten million conversions on one core of a Xeon with AVX-512, from bench/main.stet:
+bench/main.stet gives these times for ten million conversions, on one core of a Xeon with AVX-512:
 
 | | In a plain loop | As a slice |
 |-|-:|-:|
@@ -129,7 +141,7 @@ load/main.stet plays ten minutes of a 64-channel desk in about 5 s, or 9 s witho
 
 A plain loop is that fast because the conversions have no branches, so the compiler turns the loop into vector code. Silence therefore takes as long as any other value. A conversion by itself takes 30 to 50 ns, so if your loop converts through a helper of your own, mark the helper `inline`.
 
-Ten million samples through a smooth fader's `play`, on the same machine:
+On the same machine, ten million samples through a smooth fader's `play` take this long:
 
 | | In blocks of 480 | One at a time |
 |-|-:|-:|
@@ -144,20 +156,20 @@ These times are for native builds. For a browser, build as Wasm. A JavaScript bu
 ## What's proved
 The proofs are about the source. The machine code that a build makes of it is only tested. So is the accuracy of the two conversions, which faders, fades and meters all rely on.
 
-Conversions and meters:
+### Conversions and meters
 - Raising any level never lowers its gain. A higher gain never reads as a lower level, and nor does a louder peak through `from_ratio`.
 - Zero gain, and no other, converts to silence. It turns every sample into 0.
 - Silence and the levels below -150.515 dB convert to zero gain, and no others do.
 - The levels above +48.1648 dB convert to `max_gain`, and no others do.
 - A peak at full scale reads exactly 0 dB.
 - Converting a slice gives exactly what converting its items does.
-- Tuning has changed no answer: both conversions match the plain version in models/plain.stet exactly.
+- Both conversions give exactly the answers of the plain, untuned version in models/plain.stet.
 
-Arithmetic:
+### Arithmetic
 - `apply`, `times`, `from_ratio`, `plus` and `Decibels(number)` give the nearest answer that fits, so they never wrap. `plus` keeps silence silent.
 - `number()` gives the nearest number, or the higher one in a tie, for every level but silence. A number strictly between ±32,768 reads back as it was written.
 
-Faders:
+### Faders
 - Every step, converted to a gain and back, rounds to the same step. The build shows this by trying each step.
 - Each step has more gain than those below it, and only off has zero gain. None has a gain of 4 or more.
 - Each step has the level nearest to its mark, and its gain is exactly what converting that level gives.
@@ -165,38 +177,51 @@ Faders:
 - `Fader.nearest` gives the nearest step, or off for a level more than half a step below -96 dB. A tie goes up, but it's judged on the stored level: `Decibels(0.15)` is stored a little low, and gives +0.1 dB.
 - `moved` stops at +12 dB going up, and at off going down.
 
-Smooth faders:
+### Smooth faders
 - Moves, mutes and unmutes have exactly the gains that the formulas in "The smooth fader" give, including where a fade replaces a fade. `play` applies each gain to its own sample, and `fill_gains` gives the same ones.
 - Cutting a block in two changes no sample or gain, and leaves the fader just the same.
 - A move never turns back or overshoots. For a fade to off from below -96 dB, the proof has the build try each gain that's so faint.
 - From its last sample on, a move has exactly its target's gain. A muted fader's target is zero, whatever moves are asked for.
 - A fader that's muted over N samples is silent from sample N on, whatever it was doing, until it's unmuted. Muting again never delays that.
 
-Nudges:
+### Nudges
 - A nudge moves the setting of every fader that's on by just what it reports, so the settings keep their balance. The gains that you hear may be out of balance until every move has landed.
 - It never goes further than was asked or the other way. It only stops short if that puts a fader on +12 dB going up or -96 dB going down, or if no fader is on.
 - Each fader gets the move that "Nudging a group" describes.
 - A nudge down never makes a fade-in louder than it would have been, nor a nudge up a fade-out quieter, by more than rounding: at any sample, no level has a gain that's strictly between the two.
 - A muted fader changes only its setting, and one that's set to off doesn't change at all. A nudge that reports zero changes nothing.
 
-In an audio callback:
+### In an audio callback
 - No call of the package panics, given slices of the same size, a step that's in range and a full scale above zero. Nor does the demo's `mix`, so its bus never overflows.
 - Apart from printing, no call of the package allocates, and nor does the demo's `mix`. That's checked for native code that's built here, and not again in your program or for JavaScript.
 
-## What's checked at run time
-Your program panics if it converts between slices of different sizes, makes a `Fader` with a step that's out of range, or gives `from_ratio` a full scale of zero.
-
 ## What's only tested
-- The two error bounds. test/sweep.sh checks all 2^32 gains and all 2^32 levels against double-precision floating point.
-- That the built vector code gives the right answers.
+- **The two error bounds** are tested by test/sweep.sh, which checks all 2^32 gains and all 2^32 levels against double-precision floating point.
+- **The built code's answers** are tested in three ways.
   - The sweep converts every input both as a slice and in a caller's plain loop, with the widest vectors that the machine has. slow/sweep-no-avx512.sh does the same without AVX-512, and has to be run by hand.
   - test/edges.sh mixes extreme and random values in blocks of up to 100, with and without AVX-512. It also covers loops over `apply` and `from_ratio`.
-  - test/smooth_faders.sh, also with and without AVX-512, gives random requests and nudges to smooth faders and to the plain ones in models/plain_fader.stet.
-  - The gate only runs the testing machine's own code, and so far that has been x86-64 with AVX2 or AVX-512. The sweep has also passed once, by hand, on the code for x86-64 without AVX2, and so have `stet test --wasm` and `stet test --js`. The code for arm64 has never been run.
-- The speed. test/speed.sh allows 3 s for ten million conversions, or ten million samples of a smooth fader. test/vectors.sh reads the x86-64 machine code of the slice forms and of some typical callers' loops, and fails if one isn't vector code. It wouldn't notice vector code that had become slower.
-- That the package uses no floating point. test/integers.sh searches its source.
-- That asking for the rest of a fade keeps it within half a unit of level of its course, for each request.
-- Printing, including its ties.
-- What the demo's desk plays and shows.
-- That the examples above print what their comments say. test/readme.sh runs them.
-- That a program which adds the package can prove that its own callback, with smooth faders and nudges, never panics or allocates. test/callback.sh tries one.
+  - test/smooth_faders.sh gives random requests and nudges to smooth faders and to the plain ones in models/plain_fader.stet, also with and without AVX-512.
+- **Only some processors are covered.** The scripts run the testing machine's own code, which is x86-64 with AVX2 or AVX-512. The code for x86-64 without AVX2 is only swept by hand, and `stet test --wasm` and `stet test --js` are only run by hand. The code for arm64 has never been run.
+- **The speed** is tested by test/speed.sh, which allows 3 s for ten million conversions, or ten million samples of a smooth fader. test/vectors.sh reads the x86-64 machine code of the slice forms and of some typical callers' loops, and fails if one isn't vector code. It wouldn't notice vector code that had become slower.
+- A test on random fades checks that asking for the rest of a fade keeps it within half a unit of level of its course, for each request.
+- Tests cover printing, including its ties, and what the demo's desk plays and shows.
+- test/integers.sh searches the package's source for floating point.
+- test/readme.sh checks that the examples above print what their comments say.
+- test/callback.sh checks that a program which adds the package can prove that its own callback, with smooth faders and nudges, never panics or allocates.
+
+## Working on the package
+The logarithm counts leading zeros, and then finds 24 fraction bits by repeated squaring. The exponential multiplies a constant for each set fraction bit, and shifts the result into range.
+
+| Where | What's there |
+|-|-|
+| decibels.stet, base2.stet | The two conversions, and the logarithm and exponential under them |
+| arithmetic.stet, blocks.stet, fader.stet | Sums on gains and levels, the slice forms, and the fader's steps |
+| smooth.stet, nudge.stet | The calls on smooth faders |
+| move.stet, smooth_spec.stet | The code that works out a move's gains, and the formulas that it's proved to follow |
+| proved.stet, proofs/ | The laws that relate several calls, and the lemmas behind them |
+| models/ | Slow, plain versions to compare with, which share nothing with the package |
+| checks/ | Programs that compare built code with those models |
+| demo/, bench/, load/ | The demo's desk, and two programs for timing |
+| test/, slow/ | Scripts that build and run those programs |
+
+NOTES.md has the rules that must always hold. To check a change, run `stet prove --thorough`, and then `stet test --thorough --scripts`.

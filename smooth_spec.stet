@@ -1,7 +1,7 @@
 // The terms that the claims on a smooth fader are written in.
 //
-// `gain_in_move` and `first_level` spell out the formulas, and their numbers, so that they don't
-// share a mistake with move.stet. Keep them apart from that code, however alike they look.
+// They spell out the formulas, and their numbers, so that they don't share a mistake with the code
+// in move.stet. Keep them apart from that code, however alike they look.
 
 part of decibels
 
@@ -54,11 +54,11 @@ spec fn gain_in_move(
   (from, to) = (Int(before.gain().bits), Int(target.gain().bits))
   if k >= length { return to }
   if k == 0 { return from }
-  if shape is :ramp { return from + nearest((to - from) * k, length) }
+  if shape is :ramp { return part_way(from, to, k, length) }
 
   first = first_level(before)
   last = if target.step == 0 { -96 << 16 } else { Int(target.level().bits) }
-  level = Decibels { bits: i32(first + nearest((last - first) * k, length)) }
+  level = Decibels { bits: i32(part_way(first, last, k, length)) }
   Int(level.to_gain().bits).clamp(min(from, to), max(from, to))
 }
 
@@ -66,10 +66,19 @@ spec fn gain_in_move(
 spec fn first_level(fader: SmoothFader) -> Int {
   (move, gain) = (fader.move, fader.gain())
   if fader.is_fading() {
-    (first, last) = (Int(move.first.bits), Int(move.last.bits))
-    reached = first + nearest((last - first) * move.played, move.length)
+    reached = part_way(move.first.bits, move.last.bits, move.played, move.length)
     if (Decibels { bits: i32(reached) }).to_gain() == gain { return reached }
   }
 
   if gain.bits == 0 { -96 << 16 } else { Int(gain.to_decibels().bits) }
+}
+
+// The whole number that's nearest to k / length of the way from first to last.
+spec fn part_way(first: Int, last: Int, k: Int, length: Int) -> Int {
+  require 0 <= k < length
+
+  // This shows once that a fade's levels fit an i32, which is slow to find again in each proof.
+  claim min(first, last) <= result <= max(first, last)
+
+  first + nearest((last - first) * k, length)
 }

@@ -35,6 +35,8 @@ proof fn lines_keep_order(a: Point, b: Point, c: Point, d: Point, k: Int, length
   gap = interpolate(c, d, k, length) - interpolate(a, b, k, length)
   exact = (c - a) * (length - k) + (d - b) * k
   prove gap * length == exact + rounding_error(c, d, k, length) - rounding_error(a, b, k, length)
+
+  // The exact gap is a weighted sum of the gaps at the ends, so it has their sign.
   prove if a <= c and b <= d { exact >= 0 }
   prove if a >= c and b >= d { exact <= 0 }  // The prover finds this half by itself.
 }

@@ -1,4 +1,3 @@
-import arrays
 import ./decibels { Decibels, Number, Shape, SmoothFader, nudge, off }
 import ./helpers { mark, play }
 
@@ -49,7 +48,12 @@ test "a group with a fader at each end can't move" (tenths: Int, length: u32) {
 }
 
 test "only the faders in a part of an array are nudged, or limit the nudge" {
-  var faders = arrays.map([mark(12), mark(0), mark(-6), mark(-96)], setting => SmoothFader(setting))
+  var faders = [
+    SmoothFader(mark(12)),
+    SmoothFader(mark(0)),
+    SmoothFader(mark(-6)),
+    SmoothFader(mark(-96)),
+  ]
   expect nudge(edit faders[1..3], 30, 0) == 30
   expect nudge(edit faders[1..3], -60, 0) == -60
   expect rests_at(faders, [12, -3, -9, -96])

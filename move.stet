@@ -19,7 +19,7 @@ type Move {
   claim @start.bits < 4 << 24
   // The first level stands for the starting gain, so a fade doesn't jump or turn as it sets off.
   claim @first == fade_end(@start.to_decibels()) or @first.to_gain() == @start
-  // So a fade's levels are small enough for `interpolate`, even if it took over another's.
+  // `interpolate` needs this, and the claim above doesn't give it for a level that was taken over.
   claim -point_limit <= @first.bits <= point_limit
   // The last level is never stale, so a fade's levels head for the gain that it lands on.
   claim @last == fade_end(@target.level())
@@ -38,7 +38,7 @@ fn Move.at_rest(setting: Fader) -> Move {
   Move(gain, fade_end(gain.to_decibels()), setting, :ramp, 0)
 }
 
-// Returns the move that takes over from where this one has got to. Every request goes through here.
+// Returns the move that takes over from where this one has got to, for a move, mute or unmute.
 fn Move.redirected(self, target: Fader, shape: Shape, length: u32) -> Move {
   start = @gain_at(@played)
   Move(start, @next_first_level(start, shape), target, shape, length)

@@ -153,6 +153,7 @@ test "a long nudge slows a quick ramp" {
 }
 
 test "a slow, quiet fade keeps its pace and its balance while it's nudged in every block" {
+  set_time_limit(5m)  // As JavaScript, its 11 million samples take longer than the usual limit.
   var group = group_at([-96, -76])
   group[0].move_to(mark(-20), :fade, 5_760_000)
   group[1].move_to(mark(0), :fade, 5_760_000)
